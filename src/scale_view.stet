@@ -1,0 +1,94 @@
+// The bottom of the screen: the scale, the soprano who slides along it, and her meters.
+import extra/tui { Frame }
+import ./paint { bold, put_centered }
+import ./pitch { Pitch, letter_of, name_of, pitch_of, semitone, top_note }
+import ./voice { Activity, Loudness, Voice, full_breath }
+
+const names_row = 18
+const soprano_row = 19
+const meters_row = 22
+
+const first_column = 4
+const columns_per_note = 3
+const breath_cells = 25
+
+fn column_of(pitch: Pitch) -> Int {
+  first_column + (pitch * columns_per_note + semitone / 2) / semitone
+}
+
+pub fn draw_scale(edit frame: Frame, voice: Voice) {
+  draw_note_names(edit frame, voice)
+  draw_soprano(edit frame, voice)
+  draw_meters(edit frame, voice)
+}
+
+fn draw_note_names(edit frame: Frame, voice: Voice) {
+  for note in 0..=top_note {
+    letter = letter_of(note)
+    name = if letter == "C" { name_of(note) } else { copy letter }
+    style = if note == voice.aim {
+      tui.Style { ..bold(paint.gold), reverse: true }
+    } else if letter.ends_with("#") {
+      paint.faint
+    } else {
+      paint.plain
+    }
+
+    frame.put(column_of(pitch_of(note)), names_row, name, style)
+  }
+}
+
+table face(activity: Activity, loudness: Loudness) -> Str {
+  :breathing | _            => "(˘‿˘)"
+  :gasping   | _            => "(×~×)"
+  :singing   | :piano       => "(˘.˘)"
+  :singing   | :mezzo_forte => "(˘o˘)"
+  :singing   | :forte       => "(^O^)"
+  :singing   | :fortissimo  => "(>O<)"
+}
+
+// The spike of her helmet points at her pitch.
+fn draw_soprano(edit frame: Frame, voice: Voice) {
+  center = column_of(voice.pitch)
+  frame.put(column_of(pitch_of(voice.aim)), soprano_row, "△", paint.gold)
+  put_centered(edit frame, center, soprano_row, "╰─▲─╯", bold(paint.gold))
+  put_centered(
+    edit frame,
+    center,
+    soprano_row + 1,
+    face(voice.activity, voice.loudness),
+    paint.skin,
+  )
+  put_centered(edit frame, center, soprano_row + 2, "▟█████▙", paint.gown)
+  if voice.activity is not :singing { return }
+
+  for wave in 0..=Int(voice.loudness) {
+    frame.put(center - 4 - 2 * wave, soprano_row + 1, "♪", paint.gold)
+    frame.put(center + 4 + 2 * wave, soprano_row + 1, "♪", paint.gold)
+  }
+}
+
+table status(activity: Activity) -> Str {
+  :singing   => "singing"
+  :breathing => "breathing"
+  :gasping   => "out of breath!"
+}
+
+fn draw_meters(edit frame: Frame, voice: Voice) {
+  filled = (voice.breath * breath_cells).ceil_div(full_breath)
+  is_short = voice.activity is :gasping or voice.breath < full_breath / 4
+  style = if is_short { paint.danger } else { paint.safe }
+  frame.put(1, meters_row, "Breath ", paint.plain)
+  frame.append("■".repeat(filled), style)
+  frame.append("·".repeat(breath_cells - filled), paint.faint)
+  frame.append(" {status(voice.activity)}", style)
+
+  frame.put(56, meters_row, "Loudness ", paint.plain)
+  for loudness in Loudness.all {
+    if loudness == voice.loudness {
+      frame.append("[{loudness.mark}]", bold(paint.gold))
+    } else {
+      frame.append(" {loudness.mark} ", paint.faint)
+    }
+  }
+}

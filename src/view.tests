@@ -1,0 +1,60 @@
+// A Session runs the view with no terminal.
+
+const up = "\x1b[A"
+const down = "\x1b[B"
+const right = "\x1b[C"
+const left = "\x1b[D"
+const shift_right = "\x1b[1;2C"
+
+type Player { app: App, session: ui.Session }
+
+fn Player.new() -> Player {
+  var player = Player { app: App.new(), session: ui.Session.new((80, 24)) }
+  _ = player.screen()
+  player
+}
+
+fn Player.screen(edit self) -> Text {
+  frame = @session.render((edit provider) => with ui.View = edit provider { show(edit @app) })
+  frame.text()
+}
+
+fn Player.press(edit self, keys: Str) {
+  @session.send_keys(keys)
+  _ = @screen()
+}
+
+fn Player.wait(edit self, time: Duration) {
+  for _ in 0..time.ms() / tick.ms() {
+    @session.advance(tick)
+    _ = @screen()
+  }
+}
+
+// Returns the column of the first `mark` in that row of the screen.
+fn Player.column_of(edit self, mark: Char, row: Size) -> Int? {
+  @screen().lines()[row].char_list().find(mark)
+}
+
+test "the keys steer her aim and her loudness" {
+  var player = Player.new()
+  player.press("{right}{right}{left}x{shift_right}z{down}{down}{up}")
+  expect player.app.voice.aim == 17 and player.screen().contains("[mf]")
+}
+
+test "she moves along the scale once she sings" {
+  var player = Player.new()
+  player.press("x")
+  player.wait(1s)
+  expect player.column_of('▲', 19) == 40 and player.column_of('△', 19) == 52
+  player.press(" ")
+  player.wait(1s)
+  expect player.column_of('▲', 19) == 52 and player.screen().contains("singing")
+}
+
+test "a long note leaves her out of breath" {
+  var player = Player.new()
+  player.press("{up} ")
+  player.wait(5s)
+  expect player.screen().contains("out of breath!")
+}
