@@ -1,4 +1,6 @@
 // The soprano: her pitch, her loudness and her breath. Rates are for one tick of the game.
+must not panic
+
 import ./pitch { Note, Pitch, pitch_of, top_note }
 
 pub const full_breath = 1000

@@ -1,0 +1,111 @@
+// One glass: how it rings, breaks and is retuned. Rates are for one tick of the game.
+must not panic
+
+import ./pitch { Note, Pitch, pitch_of, semitone, top_note }
+import ./voice { Loudness, Sound }
+
+// Vibration is stored in hundredths of the marks that a limit is given in.
+pub const mark = 100
+const fade_percent = 3
+
+// A sip raises a glass by `sip_step` semitones.
+pub table Kind | limit: Marks | sip_step: Note {
+  flute        | 50           | 1
+  coupe        | 70           | 2
+  goblet       | 90           | 2
+}
+
+pub type Marks = Int where 0 <= it <= 100
+pub type Sips = Int where 0 <= it <= 3
+type Vibration = Int where 0 <= it <= 100 * mark
+
+pub type Glass {
+  pub readonly kind: Kind,
+  pub readonly note: Note,
+  pub readonly sips_left: Sips,
+  pub readonly vibration: Vibration = 0,
+} where note + sips_left * kind.sip_step <= top_note  // She can reach it even after the last sip.
+
+// Returns the highest note that a glass can have while it holds that much.
+pub fn highest_note(kind: Kind, sips: Sips) -> Note { top_note - sips * kind.sip_step }
+
+pub fn Glass.new(kind: Kind, note: Note, sips: Sips) -> Glass {
+  require note <= highest_note(kind, sips)
+
+  Glass { kind, note, sips_left: sips }
+}
+
+pub fn Glass.is_empty(self) -> Bool { @sips_left == 0 }
+
+// A broken glass keeps the vibration that broke it, so there's no flag that could disagree.
+pub fn Glass.is_broken(self) -> Bool {
+  claim result == (@vibration > 100 * @kind.limit)
+
+  @vibration > @kind.limit * mark
+}
+
+// Rounds up, so that the number on the screen passes the limit just when the glass breaks.
+pub fn Glass.reading(self) -> Int {
+  claim (result > @kind.limit) == @is_broken()
+
+  @vibration.ceil_div(mark)
+}
+
+// The vibration that she adds to a glass when she's exactly on its note.
+table power(loudness: Loudness) -> Vibration {
+  :piano       => 180
+  :mezzo_forte => 270
+  :forte       => 375
+  :fortissimo  => 510
+}
+
+// The percentage of that power that a glass takes up when she's this many cents off its note.
+table resonance(cents: Int) -> Int {
+  0..=24    => 100
+  25..=74   => 75
+  75..=124  => 42
+  125..=174 => 12
+  else      => 0
+}
+
+fn Glass.cents_from(self, pitch: Pitch) -> Int { (pitch - pitch_of(@note)).abs() }
+
+fn Glass.drive(self, sound: Sound) -> Vibration {
+  power(sound.loudness) * resonance(@cents_from(sound.pitch)) / 100
+}
+
+fn fade(vibration: Vibration) -> Vibration { (vibration * fade_percent).ceil_div(100) }
+
+spec fn is_away(sound: Sound?, note: Note) -> Bool {
+  if sound is some(sung) { (sung.pitch - note * semitone).abs() >= 2 * semitone } else { true }
+}
+
+// Lets one tick pass, in which the glass hears this sound, or silence.
+pub fn Glass.hear(edit self, sound: Sound?) {
+  claim @kind == old @kind and @note == old @note and @sips_left == old @sips_left
+
+  // A broken glass stays as it was.
+  claim if (old self).is_broken() { self == old self }
+
+  // Vibration fades, all the way to nothing, once she's silent or a whole tone away.
+  claim if not (old self).is_broken() and is_away(sound, @note) {
+    @vibration < old @vibration or @vibration == 0
+  }
+
+  if @is_broken() { return }
+  added = if sound is some(sung) { @drive(sung) } else { 0 }
+  @vibration = @vibration - fade(@vibration) + added
+}
+
+// A guest takes a sip, if there's one to be had.
+pub fn Glass.sip(edit self) {
+  claim @kind == old @kind and @vibration == old @vibration
+  claim if old @sips_left > 0 and not (old self).is_broken() {
+    @sips_left == old @sips_left - 1 and @note > old @note
+  } else {
+    self == old self
+  }
+
+  if @is_empty() or @is_broken() { return }
+  self = Glass { ..self, note: @note + @kind.sip_step, sips_left: @sips_left - 1 }
+}
