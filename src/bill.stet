@@ -1,0 +1,80 @@
+// What a broken glass costs, and what it earns. Money is in whole crowns.
+import ./glass { Glass, Kind }
+import ./pitch { Note }
+
+const cleaning_fee = 25  // for the gown that a spilled drink lands on
+const max_streak = 5
+
+// How many empty glasses she has shattered in one breath, with no spill. It multiplies her tips.
+pub type Streak = Int where 0 <= it <= max_streak
+
+table price(kind: Kind) -> Int {
+  :flute  => 3
+  :coupe  => 4
+  :goblet => 5
+}
+
+table base_tip(kind: Kind) -> Int {
+  :flute  => 10
+  :coupe  => 15
+  :goblet => 20
+}
+
+table price_per_sip(kind: Kind) -> Int {
+  :flute  => 9
+  :coupe  => 7
+  :goblet => 5
+}
+
+// One line of the bill, for one broken glass.
+pub type Item {
+  pub readonly glass_id: Size,
+  pub readonly tick: Int,
+  pub readonly kind: Kind,
+  pub readonly note: Note,
+  pub readonly is_spill: Bool,
+  pub readonly streak: Streak,
+  pub readonly charge: Int,
+  pub readonly tip: Int,
+}
+  // Nothing is free, an empty glass always pays for itself, and a spill earns nothing.
+  claim @charge > 0 and if @is_spill { @tip == 0 } else { @tip > @charge }
+
+// `streak_before` doesn't count this glass.
+pub fn Item.new(glass_id: Size, broken: Glass, tick: Int, streak_before: Streak) -> Item {
+  claim result.glass_id == glass_id and result.kind == broken.kind and result.note == broken.note
+  claim result.is_spill == (broken.sips_left > 0)
+
+  kind = broken.kind
+  is_spill = not broken.is_empty()
+  streak: Streak = if is_spill { 0 } else { min(streak_before + 1, max_streak) }
+  damage = if is_spill { broken.sips_left * price_per_sip(kind) + cleaning_fee } else { 0 }
+  Item {
+    glass_id,
+    tick,
+    kind,
+    note: broken.note,
+    is_spill,
+    streak,
+    charge: price(kind) + damage,
+    tip: base_tip(kind) * streak,
+  }
+}
+
+pub fn total_charges(items: [Item]) -> Int { items.sum(item => item.charge) }
+
+pub fn total_tips(items: [Item]) -> Int { items.sum(item => item.tip) }
+
+pub fn balance(items: [Item]) -> Int { total_tips(items) - total_charges(items) }
+
+test "an empty glass earns more as the streak grows, up to five times" {
+  coupe = Glass.new(:coupe, 7, 0)
+  items = [0, 1, 4, 5].map(streak => Item.new(0, coupe, 0, streak))
+  expect items.map(item => item.tip) == [15, 30, 75, 75]
+  expect total_charges(items) == 16 and balance(items) == 179
+}
+
+test "a spill is charged for the glass, the drink and the cleaning, and ends the streak" {
+  item = Item.new(0, Glass.new(:flute, 7, 2), 0, 3)
+  expect item.charge == 3 + 18 + 25 and item.tip == 0 and item.streak == 0
+}
