@@ -47,6 +47,7 @@ pub fn Glassware.ring(edit self, id: Size, sound: Sound?, tick: Int) {
 
   claim @glasses.size == old @glasses.size
   claim every other in 0..@glasses.size { other == id or @glasses[other] == (old @glasses)[other] }
+  claim if sound is none { @glasses[id].is_broken() == (old @glasses)[id].is_broken() }
 
   if @glasses[id].is_broken() { return }
   @glasses[id].hear(sound)

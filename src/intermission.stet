@@ -1,0 +1,76 @@
+// One game: ninety seconds of trays crossing the lobby while the soprano sings.
+import random { Rng }
+import ./catering { load_tray }
+import ./glassware { Glassware }
+import ./lobby { Lane, Spot, Tick, last_tick }
+import ./voice { Voice }
+
+// Distances along a lane, in columns.
+pub const glass_spacing = 11
+const person_spacing = 8  // from a person to the nearest glass
+const head_start = 30     // The first trays are already in the lobby.
+const last_call = 35      // A tray that couldn't get this far before the bell stays in the kitchen.
+
+// Its glasses are those with ids from `first_glass` up to, but not including, `end_glass`.
+pub data Tray { first_glass: Size, end_glass: Size, waiter: Spot }
+
+pub type Intermission {
+  pub voice: Voice,
+  pub readonly tick: Tick = 0,
+  pub readonly glassware: Glassware,
+  pub readonly spots: List<Spot> = [],  // one for each glass, by its id
+  pub readonly trays: List<Tray> = [],
+  rng: Rng,
+}
+  claim @spots.size == @glassware.glasses.size
+
+// The same seed always brings the same trays.
+pub fn Intermission.new(seed: u64) -> Intermission {
+  var game = Intermission { voice: Voice.new(), glassware: Glassware.new(), rng: random.new(seed) }
+  for lane in Lane.all { game.line_up_trays(lane) }
+  game
+}
+
+fn Intermission.line_up_trays(edit self, lane: Lane) {
+  length = lane.columns_walked(last_tick) - last_call + head_start
+  var filled = 0
+  while filled < length {
+    first_glass = @spots.size
+    var behind = filled - head_start
+    for glass in load_tray(edit @rng, filled * 100 / length) {
+      _ = @glassware.add(glass)
+      @spots.push(Spot { lane, behind })
+      behind += glass_spacing
+    }
+
+    waiter = Spot { lane, behind: behind - glass_spacing + person_spacing }
+    @trays.push(Tray { first_glass, end_glass: @spots.size, waiter })
+    filled = waiter.behind + head_start + person_spacing + @rng.between(9, 16)
+  }
+}
+
+pub fn Intermission.is_over(self) -> Bool { @tick == last_tick }
+
+pub fn Intermission.is_in_view(self, id: Size) -> Bool { @spots[id].is_in_view(@tick) }
+
+// Lets one tick pass.
+pub fn Intermission.advance(edit self) {
+  claim @spots == old @spots
+
+  // A glass that's out of sight can't break.
+  claim every id in 0..@spots.size {
+    if not @is_in_view(id) {
+      @glassware.glasses[id].is_broken() == (old @glassware).glasses[id].is_broken()
+    }
+  }
+
+  if @is_over() { return }
+  @tick += 1
+  sound = @voice.tick()
+  if sound is none { @glassware.end_streak() }
+
+  // Only a glass that the player can see hears her.
+  for id, spot in @spots {
+    @glassware.ring(id, if spot.is_in_view(@tick) { sound } else { none }, @tick)
+  }
+}

@@ -1,0 +1,56 @@
+import ./pitch { Note }
+
+fn Intermission.wait(edit self, ticks: Int) {
+  for _ in 0..ticks { @advance() }
+}
+
+fn Intermission.belt(edit self, note: Note) {
+  @voice.steer(i8(note - @voice.aim))
+  @voice.swell()
+  @voice.start_or_stop()
+}
+
+test "a seed decides the trays" {
+  expect Intermission.new(1).glassware.glasses == Intermission.new(1).glassware.glasses
+  expect Intermission.new(1).glassware.glasses != Intermission.new(2).glassware.glasses
+}
+
+test "a held note shatters a glass that's in view, and nothing that's still to come" (seed: u64) {
+  var game = Intermission.new(seed)
+  game.belt(game.glassware.glasses[0].note)
+  game.wait(75)
+  expect game.glassware.bill.any(item => item.glass_id == 0)
+  for id, glass in game.glassware.glasses { expect game.is_in_view(id) or glass.vibration == 0 }
+}
+
+test "taking a breath ends the streak" {
+  var game = Intermission.new(1)
+  target = game.glassware.glasses.first_where(glass => glass.is_empty()) else panic("no target")
+  game.belt(target.note)
+  game.wait(75)
+  expect game.glassware.streak == 1
+  game.voice.start_or_stop()
+  game.advance()
+  expect game.glassware.streak == 0
+}
+
+test "every glass comes into view, silence breaks none, and the bell rings at 90 seconds" {
+  var game = Intermission.new(u64(each(0..5))), seen = Set<Int>(), ticks = 0
+  while not game.is_over() {
+    game.advance()
+    ticks += 1
+    for id in 0..game.spots.size {
+      if game.is_in_view(id) { seen.add(id) }
+    }
+  }
+
+  expect ticks == 2250 and seen.size == game.spots.size and game.glassware.bill.is_empty()
+}
+
+test "nothing happens after the bell" {
+  var game = Intermission.new(1)
+  game.wait(last_tick)
+  game.belt(12)
+  game.wait(100)
+  expect game.voice.breath == 1000 and game.tick == last_tick
+}
