@@ -1,6 +1,6 @@
 // The game's state. This module knows nothing about the screen.
-import ./voice { Voice }
+import ./intermission { Intermission }
 
-pub data App { voice: Voice }
+pub data App { game: Intermission }
 
-pub fn App.new() -> App { App { voice: Voice.new() } }
+pub fn App.new(seed: u64) -> App { App { game: Intermission.new(seed) } }

@@ -93,6 +93,7 @@ test "there's a drink to pour wherever the empty glasses are" {
       var tray: List<Glass> = [Glass.new(:flute, low, 0), Glass.new(:flute, high, 0)]
       for _ in 0..course.full_glasses {
         full = pour(edit rng, tray, course)
+        expect course.nearest <= distance_to_empty(tray, full.note) <= course.farthest
         tray.push(full)
       }
     }

@@ -15,6 +15,11 @@ pub table Lane | heads_right: Bool | first_pace: Int | last_pace: Int {
   foyer        | false             | 180             | 320
 }
 
+// Returns the change in column for one step.
+pub fn Lane.forward(self) -> Int {
+  if @heads_right { 1 } else { -1 }
+}
+
 pub fn Lane.columns_walked(self, tick: Tick) -> Int {
   from_hurrying = (@last_pace - @first_pace) * tick * tick / (2 * last_tick)
   (@first_pace * tick + from_hurrying) / 1000

@@ -10,7 +10,14 @@ import ./app { App }
 import ./view
 
 // Shatter the empty glasses with your voice, and spare the full ones.
-data Options is cli.Cli {}
+data Options {
+  seed: u64?,  // play the same trays as any other game with this number
+}
+
+Options is cli.Cli { seed as "--seed NUMBER" }
+
+// Short enough for a player to note down.
+const random_seeds = 100_000
 
 // How long the program has to finish after a signal such as SIGTERM.
 const time_to_stop = 5s
@@ -30,8 +37,8 @@ fn run_on_screen(edit app: App) -> ui.Ending {
 }
 
 fn main() -> u8 {
-  _ = cli.read<Options>("soprano") catch e { return cli.report(e) }
-  var app = App.new()
+  options = cli.read<Options>("soprano") catch e { return cli.report(e) }
+  var app = App.new(options.seed else u64(Random.below(random_seeds)))
   ending = run_on_screen(edit app) catch e {
     return io.report(1, "soprano: can't use the terminal: {e}")
   }

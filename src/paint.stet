@@ -1,6 +1,7 @@
 // The colors of the opera house, and helpers for drawing in them. The house brings its own dark
 // background, so it looks the same on a light terminal.
 import extra/tui { Frame, Style }
+import ./glass { Glass }
 
 pub const stage_columns = 80
 pub const stage_rows = 24
@@ -15,7 +16,17 @@ pub const gold = ink(220)
 pub const gown = ink(171)
 pub const skin = ink(223)
 pub const safe = ink(78)
+pub const caution = ink(214)
 pub const danger = ink(203)
+pub const crystal = ink(123)
+pub const jacket = ink(60)
+pub const carpet = ink(52)
+
+pub fn of_glass(glass: Glass) -> Style {
+  if glass.is_empty() { crystal } else { danger }
+}
+
+pub fn of_wobble(width: Int) -> Style { [faint, plain, gold, bold(caution)][width] }
 
 pub fn bold(style: Style) -> Style { Style { ..style, bold: true } }
 

@@ -2,21 +2,26 @@
 import extra/term_ui as ui
 import extra/tui { Frame }
 import ./app { App }
+import ./bill
+import ./intermission { Intermission }
+import ./lobby { last_tick, tick_length, ticks_per_second }
+import ./lobby_view { draw_lobby }
 import ./paint { stage_columns, stage_rows }
 import ./scale_view { draw_scale }
 import ./voice { Voice }
 
-const tick = 40ms
 const swoop = 4  // in semitones
 
 // This runs again after every key or timer, so it changes the state only inside a handler.
 pub fn show(edit app: App) {
-  steer(edit app.voice)
-  if ui.every("tick", tick) { _ = app.voice.tick() }
+  steer(edit app.game.voice)
+  if ui.every("tick", tick_length) { app.game.advance() }
   if ui.is_pressed(:char('q')) { ui.quit() }
 
   on_stage((edit stage) => {
-    draw_scale(edit stage, app.voice)
+    draw_header(edit stage, app.game)
+    draw_lobby(edit stage, app.game)
+    draw_scale(edit stage, app.game.voice)
     draw_keys(edit stage, [
       ("←→", "slide"),
       ("z x", "swoop"),
@@ -48,6 +53,22 @@ fn on_stage(draw: fn(edit Frame)) {
     top = max(frame.rows - stage_rows, 0) / 2
     frame.put_frame(left, top, stage)
   })
+}
+
+fn draw_header(edit stage: Frame, game: Intermission) {
+  stage.put(1, 0, "The Soprano's Bad Habit", paint.bold(paint.gown))
+
+  seconds = (last_tick - game.tick).ceil_div(ticks_per_second)
+  clock_style = if seconds <= 10 { paint.bold(paint.danger) } else { paint.plain }
+  stage.put(30, 0, "Bell in {seconds / 60}:{(seconds % 60).zero_pad(2)}", clock_style)
+
+  streak = game.glassware.streak
+  if streak > 0 { stage.put(47, 0, "Streak {"★".repeat(streak)}", paint.gold) }
+
+  balance = bill.balance(game.glassware.bill)
+  purse = "{balance} crowns"
+  purse_style = if balance < 0 { paint.danger } else { paint.gold }
+  stage.put(stage_columns - 1 - purse.size, 0, purse, paint.bold(purse_style))
 }
 
 fn draw_keys(edit stage: Frame, keys: [(Str, Str)]) {

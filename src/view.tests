@@ -9,7 +9,7 @@ const shift_right = "\x1b[1;2C"
 type Player { app: App, session: ui.Session }
 
 fn Player.new() -> Player {
-  var player = Player { app: App.new(), session: ui.Session.new((80, 24)) }
+  var player = Player { app: App.new(1), session: ui.Session.new((80, 24)) }
   _ = player.screen()
   player
 }
@@ -25,8 +25,8 @@ fn Player.press(edit self, keys: Str) {
 }
 
 fn Player.wait(edit self, time: Duration) {
-  for _ in 0..time.ms() / tick.ms() {
-    @session.advance(tick)
+  for _ in 0..time.ms() / tick_length.ms() {
+    @session.advance(tick_length)
     _ = @screen()
   }
 }
@@ -39,7 +39,7 @@ fn Player.column_of(edit self, mark: Char, row: Size) -> Int? {
 test "the keys steer her aim and her loudness" {
   var player = Player.new()
   player.press("{right}{right}{left}x{shift_right}z{down}{down}{up}")
-  expect player.app.voice.aim == 17 and player.screen().contains("[mf]")
+  expect player.app.game.voice.aim == 17 and player.screen().contains("[mf]")
 }
 
 test "she moves along the scale once she sings" {
@@ -57,4 +57,33 @@ test "a long note leaves her out of breath" {
   player.press("{up} ")
   player.wait(5s)
   expect player.screen().contains("out of breath!")
+}
+
+// With seed 1, the gallery's first tray has an empty coupe at D5 and a full one at F#4.
+test "each glass is marked with its note, its vibration and its limit" {
+  var player = Player.new()
+  lines = player.screen().lines()
+  expect lines[0].contains("Bell in 1:30") and lines[0].contains(" 0 crowns")
+  expect lines[5].contains("F#4 ══════ D5") and lines[6].contains("0/70       0/70")
+}
+
+test "a glass's wobble widens until it shatters" {
+  var player = Player.new(), widths = List<Int>()
+  player.press("{right}{right} ")
+  while player.app.game.glassware.bill.is_empty() {
+    widths.push(player.screen().lines()[2].count(")"))
+    player.wait(tick_length)
+  }
+
+  widths.dedup()
+  expect widths == [0, 1, 2, 3]
+  expect player.screen().contains("Brava +11") and player.screen().contains("11 crowns")
+}
+
+test "a spill shocks the waiter and costs money" {
+  var player = Player.new()
+  player.press("z{left}{left} ")
+  player.wait(2s)
+  expect player.screen().contains("EEK! -36") and player.screen().contains("(O□O)")
+  expect player.screen().contains("-36 crowns")
 }

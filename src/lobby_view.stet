@@ -1,0 +1,151 @@
+// The top of the screen: the two lanes, with their waiters, trays and glasses.
+import extra/tui { Frame, Style }
+import ./bill { Item }
+import ./glass { Glass, Kind, Sips }
+import ./intermission { Intermission, Tray }
+import ./lobby { Lane }
+import ./paint { bold, put_centered }
+import ./pitch { name_of }
+
+// Rows, counted from the top of a lane.
+const glass_row = 1
+const tray_row = 4
+const reading_row = 5
+const floor_row = 6
+
+const ticks_per_burst_frame = 4
+const ticks_of_shock = 40  // how long a breakage is remarked on
+
+table top_of(lane: Lane) -> Int {
+  :gallery => 1
+  :foyer   => 8
+}
+
+table outline(kind: Kind) -> [Str; 3] {
+  :flute  => [" │ │ ", " ╰┬╯ ", "  ┴  "]
+  :coupe  => [`\   /`, ` \_/ `, "  ┴  "]
+  :goblet => ["┃   ┃", "┗━┳━┛", " ━┻━ "]
+}
+
+table dregs(kind: Kind) -> Str {
+  :flute  => "▀"
+  :coupe  => "█"
+  :goblet => "▀█▀"
+}
+
+table drink_level(sips: Sips) -> Str {
+  0 => " "
+  1 => "▃"
+  2 => "▆"
+  3 => "█"
+}
+
+const burst: [[Str; 3]; 3] = [
+  [`\ │ /`, "─ ✶ ─", `/ ┴ \`],
+  ["*   '   *", `·  \ /  ·`, ",  ┴  ,"],
+  ["·         ·", "'       '", ". , ┴ , ."],
+]
+
+pub fn draw_lobby(edit frame: Frame, game: Intermission) {
+  for lane in Lane.all {
+    paint.fill_row(edit frame, top_of(lane) + floor_row, "▀", paint.carpet)
+  }
+
+  for tray in game.trays { draw_tray(edit frame, game, tray) }
+}
+
+fn draw_tray(edit frame: Frame, game: Intermission, tray: Tray) {
+  top = top_of(tray.waiter.lane)
+  hand = tray.waiter.column(game.tick)
+  rim = game.spots[tray.first_glass].column(game.tick) + 4 * tray.waiter.lane.forward()
+  frame.put(min(hand, rim), top + tray_row, "═".repeat((hand - rim).abs() + 1), paint.faint)
+
+  var is_shocked = false
+  for id in tray.first_glass..tray.end_glass {
+    center = game.spots[id].column(game.tick)
+    if game.glassware.bill.first_where(item => item.glass_id == id) is some(item) {
+      age = game.tick - item.tick
+      draw_wreck(edit frame, center, top, item, age)
+      if age < ticks_of_shock { is_shocked = true }
+    } else {
+      glass = game.glassware.glasses[id]
+      style = if game.is_in_view(id) { paint.of_glass(glass) } else { paint.faint }
+      draw_glass(edit frame, center, top, glass, style, game.tick)
+    }
+  }
+
+  draw_waiter(edit frame, hand, top, is_shocked)
+}
+
+// How wide a glass's wobble is drawn, from 0 to 3.
+pub fn wobble(glass: Glass) -> Int {
+  match glass.reading() * 100 / glass.kind.limit {
+    0..=24 => 0
+    25..=49 => 1
+    50..=74 => 2
+    else => 3
+  }
+}
+
+fn draw_glass(edit frame: Frame, center: Int, top: Int, glass: Glass, style: Style, tick: Int) {
+  width = wobble(glass)
+  shape = outline(glass.kind)
+  radius = shape[0].trim().char_count() / 2
+
+  // The bowl sways on its stem, and faster as the glass nears its limit.
+  bowl = center + if width == 0 { 0 } else { [0, 1, 0, -1][tick / (4 - width) % 4] }
+  put_centered(edit frame, bowl, top + glass_row, shape[0], style)
+  put_centered(edit frame, center, top + glass_row + 1, shape[1], style)
+  put_centered(edit frame, center, top + glass_row + 2, shape[2], style)
+  if not glass.is_empty() {
+    drink = drink_level(glass.sips_left).repeat(2 * radius - 1)
+    put_centered(edit frame, bowl, top + glass_row, drink, style)
+    put_centered(edit frame, center, top + glass_row + 1, dregs(glass.kind), style)
+  }
+
+  alarm = paint.of_wobble(width)
+  for row, middle in [bowl, center] {
+    waves = max(width - row, 0)
+    frame.put(middle - radius - waves, top + glass_row + row, "(".repeat(waves), alarm)
+    frame.put(middle + radius + 1, top + glass_row + row, ")".repeat(waves), alarm)
+  }
+
+  put_centered(edit frame, center, top + tray_row, " {name_of(glass.note)} ", bold(style))
+  reading = "{glass.reading()}".pad_start(2)
+  put_centered(edit frame, center, top + reading_row, "{reading}/{glass.kind.limit}", alarm)
+}
+
+fn draw_wreck(edit frame: Frame, center: Int, top: Int, item: Item, age: Int) {
+  style = if item.is_spill { paint.danger } else { paint.crystal }
+  if burst.get(age / ticks_per_burst_frame) is some(shards) {
+    for row, line in shards {
+      put_centered(edit frame, center, top + glass_row + row, line, bold(style))
+    }
+  } else {
+    remains = if item.is_spill { "▁▂▴▂▁" } else { ".▵▴▵." }
+    put_centered(edit frame, center, top + glass_row + 2, remains, paint.faint)
+  }
+
+  if item.is_spill {
+    put_centered(edit frame, center, top + reading_row, "╵ ┆ ╵", style)
+  }
+
+  if age >= ticks_of_shock { return }
+
+  remark = if item.is_spill { "EEK! -{item.charge}" } else { "Brava +{item.tip - item.charge}" }
+  remark_style = if item.is_spill { paint.danger } else { paint.gold }
+  put_centered(edit frame, center, top + reading_row, remark, bold(remark_style))
+}
+
+fn draw_waiter(edit frame: Frame, center: Int, top: Int, is_shocked: Bool) {
+  put_centered(edit frame, center, top + 1, "▄▄▄", paint.faint)
+  put_centered(edit frame, center, top + 2, if is_shocked { "(O□O)" } else { "(-_-)" }, paint.skin)
+  put_centered(edit frame, center, top + 3, "▟   ▙", paint.jacket)
+  put_centered(edit frame, center, top + 3, "▶•◀", paint.plain)
+  put_centered(edit frame, center, top + 4, "▐███▌", paint.jacket)
+  put_centered(edit frame, center, top + 5, legs(center), paint.faint)
+}
+
+fn legs(column: Int) -> Str {
+  if column % 2 == 0 { `/ \` } else { "│ │" }
+}
