@@ -97,6 +97,33 @@ pub fn Glass.hear(edit self, sound: Sound?) {
   @vibration = @vibration - fade(@vibration) + added
 }
 
+// What holding a sound would do to a glass, from least to worst.
+pub type Risk = still | rings | breaks
+
+// A glass breaks in the end if a sound adds more than it loses when it's at its limit.
+pub fn Glass.risk_from(self, sound: Sound) -> Risk {
+  added = @drive(sound)
+  if added == 0 { :still } else if added <= fade(@kind.limit * mark) { :rings } else { :breaks }
+}
+
+spec fn after_hearing(glass: Glass, sound: Sound) -> Glass {
+  var heard = glass
+  heard.hear(sound)
+  heard
+}
+
+// The risk doesn't depend on the vibration, so what holds for one tick holds for a long note.
+pub proof fn risk_is_honest(glass: Glass, sound: Sound) {
+  require not glass.is_broken()
+
+  claim after_hearing(glass, sound).risk_from(sound) == glass.risk_from(sound)
+  claim if glass.risk_from(sound) is :breaks {
+    after_hearing(glass, sound).vibration > glass.vibration
+  } else {
+    not after_hearing(glass, sound).is_broken()
+  }
+}
+
 // A guest takes a sip, if there's one to be had.
 pub fn Glass.sip(edit self) {
   claim @kind == old @kind and @vibration == old @vibration

@@ -1,9 +1,11 @@
 // One game: ninety seconds of trays crossing the lobby while the soprano sings.
 import random { Rng }
 import ./catering { load_tray }
+import ./glass { Glass, Risk }
 import ./glassware { Glassware }
 import ./lobby { Lane, Spot, Tick, last_tick }
-import ./voice { Voice }
+import ./pitch { Note, pitch_of }
+import ./voice { Sound, Voice }
 
 // Distances along a lane, in columns.
 pub const glass_spacing = 11
@@ -52,6 +54,22 @@ fn Intermission.line_up_trays(edit self, lane: Lane) {
 pub fn Intermission.is_over(self) -> Bool { @tick == last_tick }
 
 pub fn Intermission.is_in_view(self, id: Size) -> Bool { @spots[id].is_in_view(@tick) }
+
+pub fn Intermission.whole_glasses_in_view(self) -> List<Glass> {
+  var found = List<Glass>()
+  for id, glass in @glassware.glasses {
+    if @is_in_view(id) and not glass.is_broken() { found.push(glass) }
+  }
+
+  found
+}
+
+// The worst that holding this note, as loudly as she's singing now, would do to a full glass.
+pub fn Intermission.risk_at(self, note: Note) -> Risk {
+  sound = Sound { pitch: pitch_of(note), loudness: @voice.loudness }
+  full_glasses = @whole_glasses_in_view().filter(glass => not glass.is_empty())
+  full_glasses.map(glass => glass.risk_from(sound)).max_by(risk => Int(risk)) else :still
+}
 
 // Lets one tick pass.
 pub fn Intermission.advance(edit self) {

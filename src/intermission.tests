@@ -54,3 +54,22 @@ test "nothing happens after the bell" {
   game.wait(100)
   expect game.voice.breath == 1000 and game.tick == last_tick
 }
+
+test "while she keeps to notes that aren't shown as dangerous, nothing spills" (seed: u64) {
+  var game = Intermission.new(seed), rng = random.new(seed)
+  game.wait(rng.below(last_tick))
+  game.belt(rng.between(0, 24))
+  for _ in 0..100 {
+    spills = game.glassware.bill.count(item => item.is_spill)
+
+    // A glass may come into view in this very tick.
+    var ahead = copy game
+    ahead.tick = min(game.tick + 1, last_tick)
+    is_safe =
+      game.voice.pitch == pitch_of(game.voice.aim) and ahead.risk_at(game.voice.aim) is not :breaks
+    game.advance()
+    if is_safe {
+      expect game.glassware.bill.count(item => item.is_spill) == spills
+    }
+  }
+}

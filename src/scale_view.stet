@@ -1,9 +1,15 @@
 // The bottom of the screen: the scale, the soprano who slides along it, and her meters.
 import extra/tui { Frame }
+import ./glass { Glass, Risk }
+import ./intermission { Intermission }
+import ./lobby_view { wobble }
 import ./paint { bold, put_centered }
 import ./pitch { Pitch, letter_of, name_of, pitch_of, semitone, top_note }
 import ./voice { Activity, Loudness, Voice, full_breath }
 
+const empty_row = 15
+const full_row = 16
+const gaps_row = 17
 const names_row = 18
 const soprano_row = 19
 const meters_row = 22
@@ -16,10 +22,46 @@ fn column_of(pitch: Pitch) -> Int {
   first_column + (pitch * columns_per_note + semitone / 2) / semitone
 }
 
-pub fn draw_scale(edit frame: Frame, voice: Voice) {
-  draw_note_names(edit frame, voice)
-  draw_soprano(edit frame, voice)
-  draw_meters(edit frame, voice)
+pub fn draw_scale(edit frame: Frame, game: Intermission) {
+  draw_glass_marks(edit frame, game)
+  draw_gaps(edit frame, game)
+  draw_note_names(edit frame, game.voice)
+  draw_soprano(edit frame, game.voice)
+  draw_meters(edit frame, game.voice)
+}
+
+// Marks each glass above its note, so that the player needn't look away from the scale. The marks
+// are drawn last, so that no wobble hides one.
+fn draw_glass_marks(edit frame: Frame, game: Intermission) {
+  glasses = game.whole_glasses_in_view().sorted_by(glass => wobble(glass))
+  for glass in glasses {
+    width = wobble(glass)
+    waves = "{"(".repeat(width)} {")".repeat(width)}"
+    column = column_of(pitch_of(glass.note))
+    put_centered(edit frame, column, row_of(glass), waves, paint.of_wobble(width))
+  }
+
+  for glass in glasses {
+    mark = if glass.is_empty() { "Y" } else { "▼" }
+    frame.put(column_of(pitch_of(glass.note)), row_of(glass), mark, bold(paint.of_glass(glass)))
+  }
+}
+
+fn row_of(glass: Glass) -> Int {
+  if glass.is_empty() { empty_row } else { full_row }
+}
+
+table band(risk: Risk) -> (Str, tui.Style) {
+  :still  => ("───", paint.safe)
+  :rings  => ("~~~", paint.caution)
+  :breaks => ("▓▓▓", paint.danger)
+}
+
+fn draw_gaps(edit frame: Frame, game: Intermission) {
+  for note in 0..=top_note {
+    (text, style) = band(game.risk_at(note))
+    put_centered(edit frame, column_of(pitch_of(note)), gaps_row, text, style)
+  }
 }
 
 fn draw_note_names(edit frame: Frame, voice: Voice) {

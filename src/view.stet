@@ -21,7 +21,7 @@ pub fn show(edit app: App) {
   on_stage((edit stage) => {
     draw_header(edit stage, app.game)
     draw_lobby(edit stage, app.game)
-    draw_scale(edit stage, app.game.voice)
+    draw_scale(edit stage, app.game)
     draw_keys(edit stage, [
       ("←→", "slide"),
       ("z x", "swoop"),

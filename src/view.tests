@@ -87,3 +87,14 @@ test "a spill shocks the waiter and costs money" {
   expect player.screen().contains("EEK! -36") and player.screen().contains("(O□O)")
   expect player.screen().contains("-36 crowns")
 }
+
+test "the scale marks each glass in view, and the red band widens as she gets louder" {
+  var player = Player.new()
+  player.press(down)
+  lines = player.screen().lines()
+  expect lines[15].trim_end() == "                               Y              Y"
+  expect lines[16].trim_end() == "                   ▼  ▼"
+  expect lines[17].starts_with("   ────────────~~~~~~▓▓▓~~~──────")
+  player.press("{up}{up}")
+  expect player.screen().lines()[17].starts_with("   ────────────~~~▓▓▓▓▓▓▓▓▓──────")
+}
