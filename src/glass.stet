@@ -124,6 +124,12 @@ pub proof fn risk_is_honest(glass: Glass, sound: Sound) {
   }
 }
 
+pub fn Glass.note_after_sip(self) -> Note {
+  require not @is_empty()
+
+  @note + @kind.sip_step
+}
+
 // A guest takes a sip, if there's one to be had.
 pub fn Glass.sip(edit self) {
   claim @kind == old @kind and @vibration == old @vibration
@@ -134,5 +140,5 @@ pub fn Glass.sip(edit self) {
   }
 
   if @is_empty() or @is_broken() { return }
-  self = Glass { ..self, note: @note + @kind.sip_step, sips_left: @sips_left - 1 }
+  self = Glass { ..self, note: @note_after_sip(), sips_left: @sips_left - 1 }
 }

@@ -61,7 +61,10 @@ pub fn Glassware.ring(edit self, id: Size, sound: Sound?, tick: Int) {
 pub fn Glassware.sip(edit self, id: Size) {
   require id < @glasses.size
 
-  claim @bill == old @bill
+  claim @bill == old @bill and @glasses.size == old @glasses.size
+  claim every other in 0..@glasses.size {
+    @glasses[other].is_broken() == (old @glasses)[other].is_broken()
+  }
 
   @glasses[id].sip()
 }

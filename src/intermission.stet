@@ -3,18 +3,19 @@ import random { Rng }
 import ./catering { load_tray }
 import ./glass { Glass, Risk }
 import ./glassware { Glassware }
+import ./guest { Guest }
 import ./lobby { Lane, Spot, Tick, last_tick }
 import ./pitch { Note, pitch_of }
 import ./voice { Sound, Voice }
 
 // Distances along a lane, in columns.
 pub const glass_spacing = 11
-const person_spacing = 8  // from a person to the nearest glass
+const person_spacing = 9  // from a person to the nearest glass
 const head_start = 30     // The first trays are already in the lobby.
 const last_call = 35      // A tray that couldn't get this far before the bell stays in the kitchen.
 
 // Its glasses are those with ids from `first_glass` up to, but not including, `end_glass`.
-pub data Tray { first_glass: Size, end_glass: Size, waiter: Spot }
+pub data Tray { first_glass: Size, end_glass: Size, waiter: Spot, guest: Guest }
 
 pub type Intermission {
   pub voice: Voice,
@@ -39,6 +40,7 @@ fn Intermission.line_up_trays(edit self, lane: Lane) {
   while filled < length {
     first_glass = @spots.size
     var behind = filled - head_start
+    guest = Guest.new(Spot { lane, behind: behind - person_spacing })
     for glass in load_tray(edit @rng, filled * 100 / length) {
       _ = @glassware.add(glass)
       @spots.push(Spot { lane, behind })
@@ -46,8 +48,8 @@ fn Intermission.line_up_trays(edit self, lane: Lane) {
     }
 
     waiter = Spot { lane, behind: behind - glass_spacing + person_spacing }
-    @trays.push(Tray { first_glass, end_glass: @spots.size, waiter })
-    filled = waiter.behind + head_start + person_spacing + @rng.between(9, 16)
+    @trays.push(Tray { first_glass, end_glass: @spots.size, waiter, guest })
+    filled = waiter.behind + head_start + person_spacing + @rng.between(7, 14)
   }
 }
 
@@ -84,11 +86,27 @@ pub fn Intermission.advance(edit self) {
 
   if @is_over() { return }
   @tick += 1
+  @let_guests_sip()
   sound = @voice.tick()
   if sound is none { @glassware.end_streak() }
 
   // Only a glass that the player can see hears her.
   for id, spot in @spots {
     @glassware.ring(id, if spot.is_in_view(@tick) { sound } else { none }, @tick)
+  }
+}
+
+// Guests only sip from glasses in view, so the player sees every sip.
+fn Intermission.let_guests_sip(edit self) {
+  for edit tray in @trays {
+    var drinks = List<Size>()
+    for id in tray.first_glass..tray.end_glass {
+      glass = @glassware.glasses[id]
+      if @spots[id].is_in_view(@tick) and not glass.is_empty() and not glass.is_broken() {
+        drinks.push(id)
+      }
+    }
+
+    if tray.guest.tick(edit @rng, drinks) is some(id) { @glassware.sip(id) }
   }
 }

@@ -18,7 +18,11 @@ test "a seed decides the trays" {
 test "a held note shatters a glass that's in view, and nothing that's still to come" (seed: u64) {
   var game = Intermission.new(seed)
   game.belt(game.glassware.glasses[0].note)
-  game.wait(75)
+  for _ in 0..75 {
+    game.voice.steer(i8(game.glassware.glasses[0].note - game.voice.aim))  // It may be sipped.
+    game.advance()
+  }
+
   expect game.glassware.bill.any(item => item.glass_id == 0)
   for id, glass in game.glassware.glasses { expect game.is_in_view(id) or glass.vibration == 0 }
 }
@@ -62,9 +66,10 @@ test "while she keeps to notes that aren't shown as dangerous, nothing spills" (
   for _ in 0..100 {
     spills = game.glassware.bill.count(item => item.is_spill)
 
-    // A glass may come into view in this very tick.
+    // A glass may come into view or be sipped in this very tick.
     var ahead = copy game
     ahead.tick = min(game.tick + 1, last_tick)
+    ahead.let_guests_sip()
     is_safe =
       game.voice.pitch == pitch_of(game.voice.aim) and ahead.risk_at(game.voice.aim) is not :breaks
     game.advance()
@@ -72,4 +77,20 @@ test "while she keeps to notes that aren't shown as dangerous, nothing spills" (
       expect game.glassware.bill.count(item => item.is_spill) == spills
     }
   }
+}
+
+test "guests keep sipping, and a glass's note changes only by rising at a sip" {
+  var game = Intermission.new(u64(each(0..5))), sips = 0
+  while not game.is_over() {
+    before = game.glassware.glasses
+    game.advance()
+    for id, glass in game.glassware.glasses {
+      if glass == before[id] { continue }
+      expect glass.note > before[id].note and glass.sips_left == before[id].sips_left - 1
+      expect game.is_in_view(id)
+      sips += 1
+    }
+  }
+
+  expect sips >= 20
 }

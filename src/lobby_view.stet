@@ -1,13 +1,15 @@
-// The top of the screen: the two lanes, with their waiters, trays and glasses.
+// The top of the screen: the two lanes, with their waiters, guests, trays and glasses.
 import extra/tui { Frame, Style }
 import ./bill { Item }
 import ./glass { Glass, Kind, Sips }
+import ./guest { Guest, warning_ticks }
 import ./intermission { Intermission, Tray }
-import ./lobby { Lane }
+import ./lobby { Lane, Tick }
 import ./paint { bold, put_centered }
 import ./pitch { name_of }
 
 // Rows, counted from the top of a lane.
+const straw_row = 0
 const glass_row = 1
 const tray_row = 4
 const reading_row = 5
@@ -60,21 +62,24 @@ fn draw_tray(edit frame: Frame, game: Intermission, tray: Tray) {
   rim = game.spots[tray.first_glass].column(game.tick) + 4 * tray.waiter.lane.forward()
   frame.put(min(hand, rim), top + tray_row, "═".repeat((hand - rim).abs() + 1), paint.faint)
 
-  var is_shocked = false
+  // The people come first, so that they never hide a wobble.
+  is_shocked = game.glassware.bill.any(item => {
+    tray.first_glass <= item.glass_id < tray.end_glass and game.tick - item.tick < ticks_of_shock
+  })
+
+  draw_waiter(edit frame, hand, top, is_shocked)
+  draw_guest(edit frame, game, tray, is_shocked)
+
   for id in tray.first_glass..tray.end_glass {
     center = game.spots[id].column(game.tick)
     if game.glassware.bill.first_where(item => item.glass_id == id) is some(item) {
-      age = game.tick - item.tick
-      draw_wreck(edit frame, center, top, item, age)
-      if age < ticks_of_shock { is_shocked = true }
+      draw_wreck(edit frame, center, top, item, game.tick - item.tick)
     } else {
       glass = game.glassware.glasses[id]
       style = if game.is_in_view(id) { paint.of_glass(glass) } else { paint.faint }
       draw_glass(edit frame, center, top, glass, style, game.tick)
     }
   }
-
-  draw_waiter(edit frame, hand, top, is_shocked)
 }
 
 // How wide a glass's wobble is drawn, from 0 to 3.
@@ -144,6 +149,56 @@ fn draw_waiter(edit frame: Frame, center: Int, top: Int, is_shocked: Bool) {
   put_centered(edit frame, center, top + 3, "▶•◀", paint.plain)
   put_centered(edit frame, center, top + 4, "▐███▌", paint.jacket)
   put_centered(edit frame, center, top + 5, legs(center), paint.faint)
+}
+
+table Costume | hat: Str | chest: Str | waist: Str | style: Style {
+  baron       | "▄███▄"  | "▟█▼█▙"    | "▐███▌"    | paint.tailcoat
+  duchess     | "@@@@@"  | "▝°°°▘"    | "▟███▙"    | paint.silk
+  general     | "▄▟█▙▄"  | "▟█*█▙"    | "▐███▌"    | paint.uniform
+}
+
+fn draw_guest(edit frame: Frame, game: Intermission, tray: Tray, is_shocked: Bool) {
+  guest = tray.guest
+  (center, top) = (guest.spot.column(game.tick), top_of(guest.spot.lane))
+  costume = Costume.all[tray.first_glass % Costume.all.size]
+  face = if is_shocked { "(O□O)" } else if guest.habit is :pausing { "(°‿°)" } else { "(˘o˘)" }
+  put_centered(edit frame, center, top + 1, costume.hat, costume.style)
+  put_centered(edit frame, center, top + 2, face, paint.skin)
+  put_centered(edit frame, center, top + 3, costume.chest, costume.style)
+  put_centered(edit frame, center, top + 4, costume.waist, costume.style)
+  put_centered(edit frame, center, top + 5, legs(center), paint.faint)
+  if guest.habit is :reaching(id) {
+    draw_straw(edit frame, guest, game.spots[id].column(game.tick), game.tick)
+  }
+}
+
+// The straw arches over the tray, and the drink creeps along it until the sip is taken.
+fn draw_straw(edit frame: Frame, guest: Guest, glass_column: Int, tick: Tick) {
+  top = top_of(guest.spot.lane)
+  forward = guest.spot.lane.forward()
+  mouth = guest.spot.column(tick) - 3 * forward
+  length = (mouth - glass_column).abs()
+  drawn_up = length * (warning_ticks - guest.ticks_left) / warning_ticks
+  for step in 0..=length {
+    column = glass_column + step * forward
+    piece = if column == min(mouth, glass_column) {
+      "╭"
+    } else if column == max(mouth, glass_column) {
+      "╮"
+    } else {
+      "─"
+    }
+
+    frame.put(
+      column,
+      top + straw_row,
+      piece,
+      if step <= drawn_up { paint.danger } else { paint.plain },
+    )
+  }
+
+  frame.put(mouth, top + 1, "│", paint.plain)
+  frame.put(mouth, top + 2, if forward > 0 { "╰" } else { "╯" }, paint.plain)
 }
 
 fn legs(column: Int) -> Str {

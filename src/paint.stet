@@ -20,6 +20,9 @@ pub const caution = ink(214)
 pub const danger = ink(203)
 pub const crystal = ink(123)
 pub const jacket = ink(60)
+pub const tailcoat = ink(137)
+pub const silk = ink(140)
+pub const uniform = ink(66)
 pub const carpet = ink(52)
 
 pub fn of_glass(glass: Glass) -> Style {

@@ -41,9 +41,24 @@ fn draw_glass_marks(edit frame: Frame, game: Intermission) {
     put_centered(edit frame, column, row_of(glass), waves, paint.of_wobble(width))
   }
 
+  draw_coming_sips(edit frame, game)
   for glass in glasses {
     mark = if glass.is_empty() { "Y" } else { "▼" }
     frame.put(column_of(pitch_of(glass.note)), row_of(glass), mark, bold(paint.of_glass(glass)))
+  }
+}
+
+// Points from each glass that has a straw in it to the note that the sip will raise it to.
+fn draw_coming_sips(edit frame: Frame, game: Intermission) {
+  for tray in game.trays {
+    :reaching(id) = tray.guest.habit else continue
+    glass = game.glassware.glasses[id]
+    if glass.is_broken() { continue }
+
+    from = column_of(pitch_of(glass.note)) + 1
+    to = column_of(pitch_of(glass.note_after_sip()))
+    style = if glass.sips_left == 1 { paint.crystal } else { paint.danger }
+    frame.put(from, full_row, "{"·".repeat(to - from)}»", style)
   }
 }
 

@@ -98,3 +98,14 @@ test "the scale marks each glass in view, and the red band widens as she gets lo
   player.press("{up}{up}")
   expect player.screen().lines()[17].starts_with("   ────────────~~~▓▓▓▓▓▓▓▓▓──────")
 }
+
+test "a straw and an arrow warn of a sip, which then moves the glass and the gaps" {
+  var player = Player.new()
+  player.wait(1s)
+  lines = player.screen().lines()
+  expect lines[1].contains("╭──────") and lines[16].contains("▼··▼··»··»")
+  expect lines[17].starts_with("   ────────────~~~▓▓▓▓▓▓~~~──────")
+  player.wait(1s)
+  expect player.screen().lines()[5].contains("G#4") and not player.screen().contains("»")
+  expect player.screen().lines()[17].starts_with("   ──────────────────~~~▓▓▓~~~───")
+}
