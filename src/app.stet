@@ -1,6 +1,28 @@
-// The game's state. This module knows nothing about the screen.
+// Which scene is showing, and how one leads to the next. This module knows nothing about the
+// screen.
 import ./intermission { Intermission }
 
-pub data App { game: Intermission }
+// `first_item` is how far the bill is scrolled.
+pub type Scene = playing | bill(first_item: Size)
 
-pub fn App.new(seed: u64) -> App { App { game: Intermission.new(seed) } }
+pub type App { pub readonly seed: u64, pub readonly scene: Scene, pub game: Intermission }
+
+pub fn App.new(seed: u64) -> App { App { seed, scene: :playing, game: Intermission.new(seed) } }
+
+pub fn App.advance(edit self) {
+  @game.advance()
+  if @game.is_over() { @ask_for_bill() }
+}
+
+pub fn App.ask_for_bill(edit self) { @scene = :bill(0) }
+
+// Stops once the last item is on the page.
+pub fn App.scroll_bill(edit self, items: Int, items_per_page: Size) {
+  :bill(first_item) = @scene else return
+  last_start = max(@game.glassware.bill.size - items_per_page, 0)
+  @scene = :bill((first_item + items).clamp(0, last_start))
+}
+
+pub fn App.replay(edit self) { self = App.new(@seed) }
+
+pub fn App.play_next(edit self) { self = App.new(@seed +% 1) }

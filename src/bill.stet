@@ -34,11 +34,20 @@ pub type Item {
   pub readonly note: Note,
   pub readonly is_spill: Bool,
   pub readonly streak: Streak,
-  pub readonly charge: Int,
+  pub readonly for_glass: Int,
+  pub readonly for_drink: Int,
+  pub readonly for_cleaning: Int,
   pub readonly tip: Int,
 }
   // Nothing is free, an empty glass always pays for itself, and a spill earns nothing.
-  claim @charge > 0 and if @is_spill { @tip == 0 } else { @tip > @charge }
+  claim @for_glass > 0
+    and if @is_spill {
+      @for_drink > 0 and @for_cleaning > 0 and @tip == 0
+    } else {
+      @for_drink == 0 and @for_cleaning == 0 and @tip > @for_glass
+    }
+
+pub fn Item.charge(self) -> Int { @for_glass + @for_drink + @for_cleaning }
 
 // `streak_before` doesn't count this glass.
 pub fn Item.new(glass_id: Size, broken: Glass, tick: Int, streak_before: Streak) -> Item {
@@ -48,7 +57,6 @@ pub fn Item.new(glass_id: Size, broken: Glass, tick: Int, streak_before: Streak)
   kind = broken.kind
   is_spill = not broken.is_empty()
   streak: Streak = if is_spill { 0 } else { min(streak_before + 1, max_streak) }
-  damage = if is_spill { broken.sips_left * price_per_sip(kind) + cleaning_fee } else { 0 }
   Item {
     glass_id,
     tick,
@@ -56,12 +64,14 @@ pub fn Item.new(glass_id: Size, broken: Glass, tick: Int, streak_before: Streak)
     note: broken.note,
     is_spill,
     streak,
-    charge: price(kind) + damage,
+    for_glass: price(kind),
+    for_drink: broken.sips_left * price_per_sip(kind),
+    for_cleaning: if is_spill { cleaning_fee } else { 0 },
     tip: base_tip(kind) * streak,
   }
 }
 
-pub fn total_charges(items: [Item]) -> Int { items.sum(item => item.charge) }
+pub fn total_charges(items: [Item]) -> Int { items.sum(item => item.charge()) }
 
 pub fn total_tips(items: [Item]) -> Int { items.sum(item => item.tip) }
 
@@ -76,5 +86,5 @@ test "an empty glass earns more as the streak grows, up to five times" {
 
 test "a spill is charged for the glass, the drink and the cleaning, and ends the streak" {
   item = Item.new(0, Glass.new(:flute, 7, 2), 0, 3)
-  expect item.charge == 3 + 18 + 25 and item.tip == 0 and item.streak == 0
+  expect item.charge() == 3 + 18 + 25 and item.tip == 0 and item.streak == 0
 }

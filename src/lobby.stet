@@ -9,6 +9,8 @@ const glass_radius = 2  // A glass and its marks are five columns wide.
 
 pub type Tick = Int where 0 <= it <= last_tick
 
+pub fn clock_text(seconds: Int) -> Text { "{seconds / 60}:{(seconds % 60).zero_pad(2)}" }
+
 // A pace is in columns per thousand ticks. The waiters hurry more as the bell gets nearer.
 pub table Lane | heads_right: Bool | first_pace: Int | last_pace: Int {
   gallery      | true              | 140             | 260

@@ -137,7 +137,7 @@ fn draw_wreck(edit frame: Frame, center: Int, top: Int, item: Item, age: Int) {
 
   if age >= ticks_of_shock { return }
 
-  remark = if item.is_spill { "EEK! -{item.charge}" } else { "Brava +{item.tip - item.charge}" }
+  remark = if item.is_spill { "EEK! -{item.charge()}" } else { "Brava +{item.tip - item.charge()}" }
   remark_style = if item.is_spill { paint.danger } else { paint.gold }
   put_centered(edit frame, center, top + reading_row, remark, bold(remark_style))
 }

@@ -3,8 +3,9 @@ import extra/term_ui as ui
 import extra/tui { Frame }
 import ./app { App }
 import ./bill
+import ./bill_view { draw_bill, items_per_page }
 import ./intermission { Intermission }
-import ./lobby { last_tick, tick_length, ticks_per_second }
+import ./lobby { clock_text, last_tick, tick_length, ticks_per_second }
 import ./lobby_view { draw_lobby }
 import ./paint { stage_columns, stage_rows }
 import ./scale_view { draw_scale }
@@ -14,10 +15,13 @@ const swoop = 4  // in semitones
 
 // This runs again after every key or timer, so it changes the state only inside a handler.
 pub fn show(edit app: App) {
-  steer(edit app.game.voice)
-  if ui.every("tick", tick_length) { app.game.advance() }
-  if ui.is_pressed(:char('q')) { ui.quit() }
+  match app.scene {
+    :playing => play(edit app)
+    :bill(first_item) => show_bill(edit app, first_item)
+  }
+}
 
+fn play(edit app: App) {
   on_stage((edit stage) => {
     draw_header(edit stage, app.game)
     draw_lobby(edit stage, app.game)
@@ -27,9 +31,35 @@ pub fn show(edit app: App) {
       ("z x", "swoop"),
       ("↑↓", "loudness"),
       ("Space", "sing/breathe"),
+      ("q", "bill"),
+    ])
+  })
+
+  steer(edit app.game.voice)
+  if ui.every("tick", tick_length) { app.advance() }
+  if ui.is_pressed(:char('q')) { app.ask_for_bill() }
+}
+
+// No key that's used for singing leaves the bill, since the bell may ring in the middle of a
+// phrase.
+fn show_bill(edit app: App, first_item: Size) {
+  on_stage((edit stage) => {
+    draw_bill(edit stage, app.game.glassware.bill, first_item, app.seed)
+    draw_keys(edit stage, [
+      ("↑↓", "scroll"),
+      ("Enter", "next performance"),
+      ("r", "the same trays again"),
       ("q", "quit"),
     ])
   })
+
+  if ui.is_pressed(:up) { app.scroll_bill(-1, items_per_page) }
+  if ui.is_pressed(:down) { app.scroll_bill(1, items_per_page) }
+  if ui.is_pressed(:page_up) { app.scroll_bill(-items_per_page, items_per_page) }
+  if ui.is_pressed(:page_down) { app.scroll_bill(items_per_page, items_per_page) }
+  if ui.is_pressed(:enter) { app.play_next() }
+  if ui.is_pressed(:char('r')) { app.replay() }
+  if ui.is_pressed(:char('q')) { ui.quit() }
 }
 
 fn steer(edit voice: Voice) {
@@ -60,7 +90,7 @@ fn draw_header(edit stage: Frame, game: Intermission) {
 
   seconds = (last_tick - game.tick).ceil_div(ticks_per_second)
   clock_style = if seconds <= 10 { paint.bold(paint.danger) } else { paint.plain }
-  stage.put(30, 0, "Bell in {seconds / 60}:{(seconds % 60).zero_pad(2)}", clock_style)
+  stage.put(30, 0, "Bell in {clock_text(seconds)}", clock_style)
 
   streak = game.glassware.streak
   if streak > 0 { stage.put(47, 0, "Streak {"★".repeat(streak)}", paint.gold) }

@@ -1,4 +1,5 @@
 // A Session runs the view with no terminal.
+import ./pitch { name_of }
 
 const up = "\x1b[A"
 const down = "\x1b[B"
@@ -108,4 +109,60 @@ test "a straw and an arrow warn of a sip, which then moves the glass and the gap
   player.wait(1s)
   expect player.screen().lines()[5].contains("G#4") and not player.screen().contains("»")
   expect player.screen().lines()[17].starts_with("   ──────────────────~~~▓▓▓~~~───")
+}
+
+test "the bill itemizes an empty glass and a spill, and adds them up" {
+  var player = Player.new()
+  player.press("{right}{right} ")
+  player.wait(1400ms)
+  player.press("zz{right}")
+  player.wait(2400ms)
+  player.press("q")
+  lines = player.screen().lines().map(line => line.words().list().join(" "))
+  expect lines[4] == "1 0:01 D5 Empty coupe 4 · · 15"
+  expect lines[5] == "2 0:03 G4 Goblet of claret 5 5 25 ·" and lines[6] == ""
+  expect lines[18] == "1 empty, 1 spilled Tips from admirers 15"
+  expect lines[19] == "Less charges 39" and lines[20] == "Madame owes 24"
+}
+
+// Sings at every glass in turn, until the bell.
+fn Player.wreck_the_lobby(edit self) {
+  @app.game.voice.swell()
+  while @app.scene is :playing {
+    if @app.game.whole_glasses_in_view().first() is some(glass) {
+      @app.game.voice.steer(i8(glass.note - @app.game.voice.aim))
+    }
+
+    if @app.game.voice.activity is :breathing { @app.game.voice.start_or_stop() }
+    @app.advance()
+  }
+}
+
+test "scrolling through a long bill shows each broken glass exactly once" {
+  var player = Player.new(), shown = Map<Int, Text>()
+  player.wreck_the_lobby()
+  for _ in 0..100 {
+    for line in player.screen().lines()[4..17] {
+      words = line.words().list()
+      shown[words[0].to_int() else panic("each item has a number")] = words[2]
+    }
+
+    player.press(down)
+  }
+
+  broken = player.app.game.glassware.glasses.filter(glass => glass.is_broken())
+  expect broken.size > 2 * items_per_page
+  expect shown.values().sorted() == broken.map(glass => name_of(glass.note)).sorted()
+  expect player.screen().contains("↑ {broken.size - items_per_page} more")
+}
+
+test "singing keys don't dismiss the bill, r replays the trays, and Enter brings new ones" {
+  var player = Player.new()
+  opening = player.screen()
+  player.press("q zx{left}{right}{up}{down}")
+  expect player.screen().contains("Nothing was broken.")
+  player.press("r")
+  expect player.screen() == opening
+  player.press("q\r")
+  expect player.app.seed == 2 and player.app.scene is :playing and player.screen() != opening
 }

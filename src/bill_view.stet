@@ -1,0 +1,100 @@
+// The itemized bill that ends an intermission.
+import extra/tui { Frame, Style }
+import ./bill { Item }
+import ./glass { Kind }
+import ./lobby { clock_text, ticks_per_second }
+import ./paint { bold, put_centered, stage_columns }
+import ./pitch { name_of }
+
+pub const items_per_page = 13
+
+const margin = 3
+const paper_columns = stage_columns - 2 * margin
+const first_item_row = 4
+const totals_row = first_item_row + items_per_page
+
+table description(kind: Kind, is_spill: Bool) -> Str {
+  :flute  | false => "Empty flute"
+  :coupe  | false => "Empty coupe"
+  :goblet | false => "Empty goblet"
+  :flute  | true  => "Flute of champagne"
+  :coupe  | true  => "Coupe of Campari"
+  :goblet | true  => "Goblet of claret"
+}
+
+// `first_item` is how far the list is scrolled.
+pub fn draw_bill(edit frame: Frame, items: [Item], first_item: Size, seed: u64) {
+  put_centered(edit frame, stage_columns / 2, 0, "THE GRAND OPERA HOUSE", bold(paint.gold))
+  subtitle = "Bill for breakages at performance no. {seed}"
+  put_centered(edit frame, stage_columns / 2, 1, subtitle, paint.faint)
+  heading = line("No.", "Time", "Note", "Item", ["Glass", "Drink", "Cleaning", "Tips"])
+  frame.put(margin, first_item_row - 2, heading, bold(paint.plain))
+
+  page = items[first_item..].first_items(items_per_page)
+  for row, item in page {
+    style = if item.is_spill { paint.danger } else { paint.crystal }
+    frame.put(margin, first_item_row + row, item_line(first_item + row + 1, item), style)
+  }
+
+  if items.is_empty() {
+    put_centered(
+      edit frame,
+      stage_columns / 2,
+      first_item_row + 5,
+      "Nothing was broken.",
+      paint.plain,
+    )
+  }
+
+  draw_rule(edit frame, first_item_row - 1, "↑", first_item)
+  draw_rule(edit frame, totals_row, "↓", items.size - first_item - page.size)
+  draw_totals(edit frame, items)
+}
+
+fn line(number: Str, time: Str, note: Str, item: Str, amounts: [Text; 4]) -> Text {
+  columns = amounts.map(amount => amount.pad_start(9)).join("")
+  "{number.pad_start(3)}  {time}  {note.pad_end(4)}  {item.pad_end(21)}{columns}"
+}
+
+fn item_line(number: Int, item: Item) -> Text {
+  name = description(item.kind, item.is_spill)
+  line(
+    "{number}",
+    clock_text(item.tick / ticks_per_second),
+    name_of(item.note),
+    if item.streak > 1 { "{name} {"★".repeat(item.streak)}" } else { copy name },
+    [amount(item.for_glass), amount(item.for_drink), amount(item.for_cleaning), amount(item.tip)],
+  )
+}
+
+fn amount(crowns: Int) -> Text {
+  if crowns == 0 { "·" } else { "{crowns}" }
+}
+
+// A rule above or below the list, which says how many items are hidden on that side.
+fn draw_rule(edit frame: Frame, row: Int, arrow: Str, hidden: Int) {
+  frame.put(margin, row, "─".repeat(paper_columns), paint.faint)
+  if hidden > 0 {
+    put_centered(edit frame, stage_columns / 2, row, " {arrow} {hidden} more ", paint.gold)
+  }
+}
+
+fn draw_totals(edit frame: Frame, items: [Item]) {
+  spills = items.count(item => item.is_spill)
+  tally = "{items.size - spills} empty, {spills} spilled"
+  frame.put(margin, totals_row + 1, tally, paint.plain)
+
+  balance = bill.balance(items)
+  draw_total(edit frame, totals_row + 1, "Tips from admirers", bill.total_tips(items), paint.plain)
+  draw_total(edit frame, totals_row + 2, "Less charges", bill.total_charges(items), paint.plain)
+  if balance < 0 {
+    draw_total(edit frame, totals_row + 3, "Madame owes", -balance, bold(paint.danger))
+  } else {
+    draw_total(edit frame, totals_row + 3, "Madame takes home", balance, bold(paint.gold))
+  }
+}
+
+fn draw_total(edit frame: Frame, row: Int, label: Str, crowns: Int, style: Style) {
+  text = "{label}{"{crowns}".pad_start(9)}"
+  frame.put(margin + paper_columns - text.size, row, text, style)
+}
