@@ -3,11 +3,15 @@
 import ./intermission { Intermission }
 
 // `first_item` is how far the bill is scrolled.
-pub type Scene = playing | bill(first_item: Size)
+pub type Scene = opening | playing | paused | bill(first_item: Size)
 
 pub type App { pub readonly seed: u64, pub readonly scene: Scene, pub game: Intermission }
 
-pub fn App.new(seed: u64) -> App { App { seed, scene: :playing, game: Intermission.new(seed) } }
+pub fn App.new(seed: u64) -> App { App { seed, scene: :opening, game: Intermission.new(seed) } }
+
+pub fn App.play(edit self) { @scene = :playing }
+
+pub fn App.pause(edit self) { @scene = :paused }
 
 pub fn App.advance(edit self) {
   @game.advance()
@@ -23,6 +27,11 @@ pub fn App.scroll_bill(edit self, items: Int, items_per_page: Size) {
   @scene = :bill((first_item + items).clamp(0, last_start))
 }
 
-pub fn App.replay(edit self) { self = App.new(@seed) }
+pub fn App.replay(edit self) { @start_over(@seed) }
 
-pub fn App.play_next(edit self) { self = App.new(@seed +% 1) }
+pub fn App.play_next(edit self) { @start_over(@seed +% 1) }
+
+fn App.start_over(edit self, seed: u64) {
+  self = App.new(seed)
+  @play()
+}

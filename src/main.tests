@@ -13,7 +13,7 @@ with Env = FakeEnv.new(),
 test "q asks for the bill and then quits, and the terminal is put back" {
   // If the q were lost, the program would rightly keep running.
   run_as_written()
-  Stdin.after(1s, " ")
+  Stdin.after(1s, "\r ")
   Stdin.after(2s, "qq")
   expect main() == 0 and Terminal.mode is :normal
   expect Stdout.out.contains("singing")
@@ -35,4 +35,18 @@ test "the terminal is put back after SIGTERM" {
 test "it says so if there's no terminal" {
   Terminal.attached = false
   expect main() == 1 and Log.lines.any(line => line.contains("can't use the terminal"))
+}
+
+test "a whole intermission ends with the bill for the seed that was asked for" {
+  run_as_written()
+  Env.arguments = ["--seed", "1"]
+  Stdin.after(1s, "\r\x1b[C\x1b[C ")
+  Stdin.after(95s, "q")
+  expect main() == 0
+  expect Stdout.out.contains("performance no. 1") and Stdout.out.contains("Empty coupe")
+}
+
+test "a seed has to be a whole number" {
+  Env.arguments = ["--seed", each("-1", "high")]
+  expect main() == 2
 }

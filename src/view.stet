@@ -8,6 +8,7 @@ import ./intermission { Intermission }
 import ./lobby { clock_text, last_tick, tick_length, ticks_per_second }
 import ./lobby_view { draw_lobby }
 import ./paint { stage_columns, stage_rows }
+import ./program_view { draw_program }
 import ./scale_view { draw_scale }
 import ./voice { Voice }
 
@@ -15,10 +16,44 @@ const swoop = 4  // in semitones
 
 // This runs again after every key or timer, so it changes the state only inside a handler.
 pub fn show(edit app: App) {
-  match app.scene {
-    :playing => play(edit app)
-    :bill(first_item) => show_bill(edit app, first_item)
-  }
+  ui.with_size((columns, rows) => {
+    if columns < stage_columns or rows < stage_rows { return ask_for_room(columns, rows) }
+    match app.scene {
+      :opening => show_opening(edit app)
+      :playing => play(edit app)
+      :paused => show_pause(edit app)
+      :bill(first_item) => show_bill(edit app, first_item)
+    }
+  })
+}
+
+// The game waits meanwhile, so that no glass breaks out of sight.
+fn ask_for_room(columns: Size, rows: Size) {
+  ui.text(
+    "Madame needs a terminal of {stage_columns}x{stage_rows}, and this one is {columns}x{rows}."
+  )
+  ui.text("Enlarge it, or press q to quit.")
+  if ui.is_pressed(:char('q')) { ui.quit() }
+}
+
+fn show_opening(edit app: App) {
+  on_stage((edit stage) => {
+    draw_program(edit stage)
+    draw_keys(edit stage, [("Enter", "begin"), ("q", "quit")])
+  })
+
+  if ui.is_pressed(:enter) or ui.is_pressed(:char(' ')) { app.play() }
+  if ui.is_pressed(:char('q')) { ui.quit() }
+}
+
+fn show_pause(edit app: App) {
+  on_stage((edit stage) => {
+    draw_program(edit stage)
+    draw_keys(edit stage, [("p", "carry on"), ("q", "ask for the bill")])
+  })
+
+  if ui.is_pressed(:char('p')) or ui.is_pressed(:enter) or ui.is_pressed(:char(' ')) { app.play() }
+  if ui.is_pressed(:char('q')) { app.ask_for_bill() }
 }
 
 fn play(edit app: App) {
@@ -31,12 +66,14 @@ fn play(edit app: App) {
       ("z x", "swoop"),
       ("↑↓", "loudness"),
       ("Space", "sing/breathe"),
+      ("p", "pause"),
       ("q", "bill"),
     ])
   })
 
   steer(edit app.game.voice)
   if ui.every("tick", tick_length) { app.advance() }
+  if ui.is_pressed(:char('p')) { app.pause() }
   if ui.is_pressed(:char('q')) { app.ask_for_bill() }
 }
 

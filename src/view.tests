@@ -9,9 +9,10 @@ const shift_right = "\x1b[1;2C"
 
 type Player { app: App, session: ui.Session }
 
+// Starts a game with seed 1, past the opening screen.
 fn Player.new() -> Player {
   var player = Player { app: App.new(1), session: ui.Session.new((80, 24)) }
-  _ = player.screen()
+  player.press("\r")
   player
 }
 
@@ -165,4 +166,40 @@ test "singing keys don't dismiss the bill, r replays the trays, and Enter brings
   expect player.screen() == opening
   player.press("q\r")
   expect player.app.seed == 2 and player.app.scene is :playing and player.screen() != opening
+}
+
+test "a pause stops the game and shows the program" {
+  var player = Player.new()
+  player.press(" ")
+  player.wait(1s)
+  before = player.screen()
+  player.press("p{right}")
+  player.wait(5s)
+  expect player.screen().contains("Tap to sing")
+  player.press("p")
+  expect player.screen() == before
+}
+
+test "the game waits while the terminal is too small" {
+  var player = Player.new()
+  player.press(" ")
+  player.wait(1s)
+  before = player.screen()
+  player.session.resize(each((79, 24), (80, 23)))
+  player.wait(5s)
+  expect player.screen().contains("needs a terminal of 80x24")
+  player.session.resize((80, 24))
+  expect player.screen() == before
+}
+
+test "any keys can be pressed on a screen of any size" (choices: List<u8>, columns: u8, rows: u8) {
+  var player = Player.new()
+  for choice in choices {
+    events = player.session.active_events()
+    player.session.send_event(events[choice % events.size])
+    player.wait(tick_length)
+  }
+
+  player.session.resize((Int(columns), Int(rows)))
+  expect player.screen().contains(" q ") or columns < 80 or rows < 2
 }

@@ -28,7 +28,9 @@ fn main() {
   :started(child) = exec.start(program, options) else panic("it didn't start")
   terminal = Exec.stream(child, :input) else panic("it has no terminal")
   var screen = tui.Pane.new(80, 24, 0)
-  wait_for(terminal, edit screen, "breathing")
+  wait_for(terminal, edit screen, "BAD HABIT")
+  terminal.add("\r".bytes)
+  wait_for(terminal, edit screen, "Bell in 1:29")
   terminal.add(" ".bytes)
   wait_for(terminal, edit screen, "singing")
   terminal.add("q".bytes)
