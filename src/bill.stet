@@ -2,7 +2,7 @@
 import ./glass { Glass, Kind }
 import ./pitch { Note }
 
-const cleaning_fee = 25  // for the gown that a spilled drink lands on
+const cleaning_fee = 60  // for the gown that a spilled drink lands on
 const max_streak = 5
 
 // How many empty glasses she has shattered in one breath, with no spill. It multiplies her tips.
@@ -86,5 +86,5 @@ test "an empty glass earns more as the streak grows, up to five times" {
 
 test "a spill is charged for the glass, the drink and the cleaning, and ends the streak" {
   item = Item.new(0, Glass.new(:flute, 7, 2), 0, 3)
-  expect item.charge() == 3 + 18 + 25 and item.tip == 0 and item.streak == 0
+  expect item.charge() == 3 + 18 + 60 and item.tip == 0 and item.streak == 0
 }

@@ -7,17 +7,18 @@ import ./pitch { Note }
 // How far through the intermission a tray comes.
 pub type Percent = Int where 0 <= it <= 100
 
-table Course | empty_glasses: Int | full_glasses: Int | nearest: Int | farthest: Int {
-  opening    | 1                  | 1                 | 4            | 9
-  light      | 2                  | 1                 | 2            | 6
-  heavy      | 1                  | 2                 | 2            | 4
-  crowded    | 2                  | 2                 | 1            | 3
+table Course | empty_glasses: Int | full_glasses: Int | fewest_sips: Int | nearest: Int
+    | farthest: Int {
+  opening | 1 | 1 | 1 | 4 | 9
+  light   | 2 | 1 | 2 | 1 | 4
+  heavy   | 1 | 2 | 2 | 1 | 4
+  crowded | 2 | 2 | 2 | 1 | 4
 }
 
 table courses(progress: Percent) -> [Course; 2] {
   0..=14  => [:opening, :opening]
-  15..=39 => [:light, :light]
-  40..=64 => [:light, :heavy]
+  15..=39 => [:light, :heavy]
+  40..=64 => [:heavy, :heavy]
   else    => [:heavy, :crowded]
 }
 
@@ -45,7 +46,7 @@ pub fn load_tray(edit rng: Rng, progress: Percent) -> List<Glass> {
 fn pour(edit rng: Rng, tray: [Glass], course: Course) -> Glass {
   var choices = List<Glass>()
   for kind in Kind.all {
-    for sips in 1..=3 {
+    for sips in course.fewest_sips..=3 {
       for note in free_notes(tray, highest_note(kind, sips)) {
         if course.nearest <= distance_to_empty(tray, note) <= course.farthest {
           choices.push(Glass.new(kind, note, sips))

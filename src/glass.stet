@@ -62,8 +62,8 @@ table power(loudness: Loudness) -> Vibration {
 // The percentage of that power that a glass takes up when she's this many cents off its note.
 table resonance(cents: Int) -> Int {
   0..=24    => 100
-  25..=74   => 75
-  75..=124  => 42
+  25..=74   => 80
+  75..=124  => 55
   125..=174 => 12
   else      => 0
 }

@@ -19,7 +19,7 @@ test "louder is quicker, and a thick glass needs a loud voice" {
 
 test "a loud note also breaks a thin glass a semitone off, and a softer one spares it" {
   off = each(-1, 1)
-  expect ticks_to_break(:flute, :fortissimo, off) == 40
+  expect ticks_to_break(:flute, :fortissimo, off) == 26
   expect ticks_to_break(:flute, :mezzo_forte, off) is none
   expect ticks_to_break(:flute, :fortissimo, 2 * off) is none
 }

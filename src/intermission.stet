@@ -9,7 +9,7 @@ import ./pitch { Note, pitch_of }
 import ./voice { Sound, Voice }
 
 // Distances along a lane, in columns.
-pub const glass_spacing = 11
+const glass_spacing = 11
 const person_spacing = 9  // from a person to the nearest glass
 const head_start = 30     // The first trays are already in the lobby.
 const last_call = 35      // A tray that couldn't get this far before the bell stays in the kitchen.
@@ -29,28 +29,41 @@ pub type Intermission {
 
 // The same seed always brings the same trays.
 pub fn Intermission.new(seed: u64) -> Intermission {
-  var game = Intermission { voice: Voice.new(), glassware: Glassware.new(), rng: random.new(seed) }
+  var game = Intermission.without_trays(seed)
   for lane in Lane.all { game.line_up_trays(lane) }
   game
 }
 
-fn Intermission.line_up_trays(edit self, lane: Lane) {
-  length = lane.columns_walked(last_tick) - last_call + head_start
-  var filled = 0
-  while filled < length {
-    first_glass = @spots.size
-    var behind = filled - head_start
-    guest = Guest.new(Spot { lane, behind: behind - person_spacing })
-    for glass in load_tray(edit @rng, filled * 100 / length) {
-      _ = @glassware.add(glass)
-      @spots.push(Spot { lane, behind })
-      behind += glass_spacing
-    }
+pub fn Intermission.without_trays(seed: u64) -> Intermission {
+  Intermission { voice: Voice.new(), glassware: Glassware.new(), rng: random.new(seed) }
+}
 
-    waiter = Spot { lane, behind: behind - glass_spacing + person_spacing }
-    @trays.push(Tray { first_glass, end_glass: @spots.size, waiter, guest })
-    filled = waiter.behind + head_start + person_spacing + @rng.between(7, 14)
+fn Intermission.line_up_trays(edit self, lane: Lane) {
+  first = -head_start
+  end = lane.columns_walked(last_tick) - last_call
+  var behind = first
+  while behind < end {
+    glasses = load_tray(edit @rng, (behind - first) * 100 / (end - first))
+    waiter = @add_tray(Spot { lane, behind }, glasses)
+    behind = waiter.behind + @rng.between(7, 14) + person_spacing
   }
+}
+
+// Puts the first glass at `front`, with a guest ahead of it. Returns the waiter's spot, at the
+// back.
+pub fn Intermission.add_tray(edit self, front: Spot, glasses: [Glass]) -> Spot {
+  require not glasses.is_empty()
+
+  first_glass = @spots.size
+  for slot, glass in glasses {
+    _ = @glassware.add(glass)
+    @spots.push(front.moved_back(slot * glass_spacing))
+  }
+
+  guest = Guest.new(front.moved_back(-person_spacing))
+  waiter = @spots[@spots.size - 1].moved_back(person_spacing)
+  @trays.push(Tray { first_glass, end_glass: @spots.size, waiter, guest })
+  waiter
 }
 
 pub fn Intermission.is_over(self) -> Bool { @tick == last_tick }

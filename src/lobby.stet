@@ -30,6 +30,8 @@ pub fn Lane.columns_walked(self, tick: Tick) -> Int {
 // `behind` is how many columns it is from the lane's door when the intermission begins.
 pub data Spot { lane: Lane, behind: Int }
 
+pub fn Spot.moved_back(self, columns: Int) -> Spot { Spot { ..self, behind: @behind + columns } }
+
 pub fn Spot.column(self, tick: Tick) -> Int {
   past_door = @lane.columns_walked(tick) - @behind
   if @lane.heads_right { past_door } else { lobby_columns - 1 - past_door }

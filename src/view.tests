@@ -1,4 +1,6 @@
 // A Session runs the view with no terminal.
+import ./glass { Glass }
+import ./lobby { Spot }
 import ./pitch { name_of }
 
 const up = "\x1b[A"
@@ -13,6 +15,23 @@ type Player { app: App, session: ui.Session }
 fn Player.new() -> Player {
   var player = Player { app: App.new(1), session: ui.Session.new((80, 24)) }
   player.press("\r")
+  player
+}
+
+// The gallery has an empty coupe at D5 and a full one at F#4. The foyer has a full goblet at F4 and
+// an empty coupe at A4.
+fn Player.with_two_trays() -> Player {
+  var player = Player.new()
+  edit game = player.app.game
+  game = Intermission.without_trays(1)
+  _ = game.add_tray(Spot { lane: :gallery, behind: -30 }, [
+    Glass.new(:coupe, 14, 0),
+    Glass.new(:coupe, 6, 1),
+  ])
+  _ = game.add_tray(Spot { lane: :foyer, behind: -30 }, [
+    Glass.new(:goblet, 5, 2),
+    Glass.new(:coupe, 9, 0),
+  ])
   player
 }
 
@@ -61,16 +80,15 @@ test "a long note leaves her out of breath" {
   expect player.screen().contains("out of breath!")
 }
 
-// With seed 1, the gallery's first tray has an empty coupe at D5 and a full one at F#4.
 test "each glass is marked with its note, its vibration and its limit" {
-  var player = Player.new()
+  var player = Player.with_two_trays()
   lines = player.screen().lines()
   expect lines[0].contains("Bell in 1:30") and lines[0].contains(" 0 crowns")
   expect lines[5].contains("F#4 ══════ D5") and lines[6].contains("0/70       0/70")
 }
 
 test "a glass's wobble widens until it shatters" {
-  var player = Player.new(), widths = List<Int>()
+  var player = Player.with_two_trays(), widths = List<Int>()
   player.press("{right}{right} ")
   while player.app.game.glassware.bill.is_empty() {
     widths.push(player.screen().lines()[2].count(")"))
@@ -83,26 +101,26 @@ test "a glass's wobble widens until it shatters" {
 }
 
 test "a spill shocks the waiter and costs money" {
-  var player = Player.new()
+  var player = Player.with_two_trays()
   player.press("z{left}{left} ")
   player.wait(2s)
-  expect player.screen().contains("EEK! -36") and player.screen().contains("(O□O)")
-  expect player.screen().contains("-36 crowns")
+  expect player.screen().contains("EEK! -71") and player.screen().contains("(O□O)")
+  expect player.screen().contains("-71 crowns")
 }
 
 test "the scale marks each glass in view, and the red band widens as she gets louder" {
-  var player = Player.new()
+  var player = Player.with_two_trays()
   player.press(down)
   lines = player.screen().lines()
   expect lines[15].trim_end() == "                               Y              Y"
   expect lines[16].trim_end() == "                   ▼  ▼"
   expect lines[17].starts_with("   ────────────~~~~~~▓▓▓~~~──────")
   player.press("{up}{up}")
-  expect player.screen().lines()[17].starts_with("   ────────────~~~▓▓▓▓▓▓▓▓▓──────")
+  expect player.screen().lines()[17].starts_with("   ────────────▓▓▓▓▓▓▓▓▓▓▓▓──────")
 }
 
 test "a straw and an arrow warn of a sip, which then moves the glass and the gaps" {
-  var player = Player.new()
+  var player = Player.with_two_trays()
   player.wait(1s)
   lines = player.screen().lines()
   expect lines[1].contains("╭──────") and lines[16].contains("▼··▼··»··»")
@@ -113,7 +131,7 @@ test "a straw and an arrow warn of a sip, which then moves the glass and the gap
 }
 
 test "the bill itemizes an empty glass and a spill, and adds them up" {
-  var player = Player.new()
+  var player = Player.with_two_trays()
   player.press("{right}{right} ")
   player.wait(1400ms)
   player.press("zz{right}")
@@ -121,9 +139,9 @@ test "the bill itemizes an empty glass and a spill, and adds them up" {
   player.press("q")
   lines = player.screen().lines().map(line => line.words().list().join(" "))
   expect lines[4] == "1 0:01 D5 Empty coupe 4 · · 15"
-  expect lines[5] == "2 0:03 G4 Goblet of claret 5 5 25 ·" and lines[6] == ""
+  expect lines[5] == "2 0:03 G4 Goblet of claret 5 5 60 ·" and lines[6] == ""
   expect lines[18] == "1 empty, 1 spilled Tips from admirers 15"
-  expect lines[19] == "Less charges 39" and lines[20] == "Madame owes 24"
+  expect lines[19] == "Less charges 74" and lines[20] == "Madame owes 59"
 }
 
 // Sings at every glass in turn, until the bell.
