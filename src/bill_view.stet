@@ -22,6 +22,19 @@ table description(kind: Kind, is_spill: Bool) -> Str {
   :goblet | true  => "Goblet of claret"
 }
 
+// A careful player who never changes her loudness takes home about 500 crowns.
+fn review(balance: Int) -> Str {
+  match balance {
+    _ if balance < -300 => "Madame is barred from the building."
+    _ if balance < 0 => "The manager would like a word."
+    0 => "Nothing gained. How very dull."
+    1..=199 => "A promising little tinkle."
+    200..=449 => "The waiters have learned to flinch."
+    450..=749 => "A smashing success!"
+    else => "La Divina! The glazier sends roses."
+  }
+}
+
 // `first_item` is how far the list is scrolled.
 pub fn draw_bill(edit frame: Frame, items: [Item], first_item: Size, seed: u64) {
   put_centered(edit frame, stage_columns / 2, 0, "THE GRAND OPERA HOUSE", bold(paint.gold))
@@ -85,6 +98,7 @@ fn draw_totals(edit frame: Frame, items: [Item]) {
   frame.put(margin, totals_row + 1, tally, paint.plain)
 
   balance = bill.balance(items)
+  frame.put(margin, totals_row + 3, review(balance), bold(paint.gown))
   draw_total(edit frame, totals_row + 1, "Tips from admirers", bill.total_tips(items), paint.plain)
   draw_total(edit frame, totals_row + 2, "Less charges", bill.total_charges(items), paint.plain)
   if balance < 0 {

@@ -141,7 +141,8 @@ test "the bill itemizes an empty glass and a spill, and adds them up" {
   expect lines[4] == "1 0:01 D5 Empty coupe 4 · · 15"
   expect lines[5] == "2 0:03 G4 Goblet of claret 5 5 60 ·" and lines[6] == ""
   expect lines[18] == "1 empty, 1 spilled Tips from admirers 15"
-  expect lines[19] == "Less charges 74" and lines[20] == "Madame owes 59"
+  expect lines[19] == "Less charges 74"
+    and lines[20] == "The manager would like a word. Madame owes 59"
 }
 
 // Sings at every glass in turn, until the bell.
@@ -220,4 +221,13 @@ test "any keys can be pressed on a screen of any size" (choices: List<u8>, colum
 
   player.session.resize((Int(columns), Int(rows)))
   expect player.screen().contains(" q ") or columns < 80 or rows < 2
+}
+
+test "a clean performance ends in profit, with a kind review" {
+  var player = Player.with_two_trays()
+  player.press("{right}{right} ")
+  player.wait(2s)
+  player.press("q")
+  last_line = player.screen().lines()[20].words().list().join(" ")
+  expect last_line == "A promising little tinkle. Madame takes home 11"
 }
