@@ -106,7 +106,7 @@ pub fn Glass.risk_from(self, sound: Sound) -> Risk {
   if added == 0 { :still } else if added <= fade(@kind.limit * mark) { :rings } else { :breaks }
 }
 
-spec fn after_hearing(glass: Glass, sound: Sound) -> Glass {
+pub spec fn after_hearing(glass: Glass, sound: Sound?) -> Glass {
   var heard = glass
   heard.hear(sound)
   heard
@@ -141,4 +141,10 @@ pub fn Glass.sip(edit self) {
 
   if @is_empty() or @is_broken() { return }
   self = Glass { ..self, note: @note_after_sip(), sips_left: @sips_left - 1 }
+}
+
+pub spec fn after_sip(glass: Glass) -> Glass {
+  var sipped = glass
+  sipped.sip()
+  sipped
 }

@@ -1,7 +1,7 @@
 // Every glass of one intermission, and the bill for those that broke. Only this module can change
 // either, so the two can't drift apart. A glass's id is its position in `glasses`.
 import ./bill { Item, Streak }
-import ./glass { Glass }
+import ./glass { Glass, after_hearing, after_sip }
 import ./voice { Sound }
 
 pub type Glassware {
@@ -47,7 +47,7 @@ pub fn Glassware.ring(edit self, id: Size, sound: Sound?, tick: Int) {
 
   claim @glasses.size == old @glasses.size
   claim every other in 0..@glasses.size { other == id or @glasses[other] == (old @glasses)[other] }
-  claim if sound is none { @glasses[id].is_broken() == (old @glasses)[id].is_broken() }
+  claim @glasses[id] == after_hearing((old @glasses)[id], sound)
 
   if @glasses[id].is_broken() { return }
   @glasses[id].hear(sound)
@@ -62,9 +62,8 @@ pub fn Glassware.sip(edit self, id: Size) {
   require id < @glasses.size
 
   claim @bill == old @bill and @glasses.size == old @glasses.size
-  claim every other in 0..@glasses.size {
-    @glasses[other].is_broken() == (old @glasses)[other].is_broken()
-  }
+  claim every other in 0..@glasses.size { other == id or @glasses[other] == (old @glasses)[other] }
+  claim @glasses[id] == after_sip((old @glasses)[id])
 
   @glasses[id].sip()
 }

@@ -1,7 +1,7 @@
 // One game: ninety seconds of trays crossing the lobby while the soprano sings.
 import random { Rng }
 import ./catering { load_tray }
-import ./glass { Glass, Risk }
+import ./glass { Glass, Risk, after_hearing }
 import ./glassware { Glassware }
 import ./guest { Guest }
 import ./lobby { Lane, Spot, Tick, last_tick }
@@ -86,9 +86,37 @@ pub fn Intermission.risk_at(self, note: Note) -> Risk {
   full_glasses.map(glass => glass.risk_from(sound)).max_by(risk => Int(risk)) else :still
 }
 
+spec fn is_retuned_fairly(before: Glass, after: Glass) -> Bool {
+  if after.sips_left < before.sips_left {
+    after.note > before.note
+  } else {
+    after.sips_left == before.sips_left and after.note == before.note
+  }
+}
+
+spec fn is_left_alone(glass: Glass, voice: Voice) -> Bool {
+  voice.activity is not :singing or (voice.pitch - 100 * glass.note).abs() >= 200
+}
+
+spec fn has_faded(before: Glass, after: Glass) -> Bool {
+  before.is_broken() or after.vibration < before.vibration or after.vibration == 0
+}
+
 // Lets one tick pass.
 pub fn Intermission.advance(edit self) {
-  claim @spots == old @spots
+  claim @spots == old @spots and @tick == min(old @tick + 1, last_tick)
+
+  // A glass's note changes only at a sip, which raises it.
+  claim every id in 0..@spots.size {
+    is_retuned_fairly((old @glassware).glasses[id], @glassware.glasses[id])
+  }
+
+  // Until the bell, a glass fades whenever she's silent or at least a whole tone from it.
+  claim every id in 0..@spots.size {
+    if old @tick < last_tick and is_left_alone(@glassware.glasses[id], @voice) {
+      has_faded((old @glassware).glasses[id], @glassware.glasses[id])
+    }
+  }
 
   // A glass that's out of sight can't break.
   claim every id in 0..@spots.size {
@@ -102,8 +130,17 @@ pub fn Intermission.advance(edit self) {
   @let_guests_sip()
   sound = @voice.tick()
   if sound is none { @glassware.end_streak() }
+  @ring_glasses(sound)
+}
 
-  // Only a glass that the player can see hears her.
+// Only a glass that the player can see hears her.
+fn Intermission.ring_glasses(edit self, sound: Sound?) {
+  claim @spots == old @spots and @tick == old @tick and @voice == old @voice
+  claim every id in 0..@spots.size {
+    @glassware.glasses[id]
+      == after_hearing((old @glassware).glasses[id], if @is_in_view(id) { sound } else { none })
+  }
+
   for id, spot in @spots {
     @glassware.ring(id, if spot.is_in_view(@tick) { sound } else { none }, @tick)
   }
@@ -111,6 +148,13 @@ pub fn Intermission.advance(edit self) {
 
 // Guests only sip from glasses in view, so the player sees every sip.
 fn Intermission.let_guests_sip(edit self) {
+  claim @spots == old @spots and @tick == old @tick and @voice == old @voice
+  claim every id in 0..@spots.size {
+    is_retuned_fairly((old @glassware).glasses[id], @glassware.glasses[id])
+      and @glassware.glasses[id].vibration == (old @glassware).glasses[id].vibration
+      and @glassware.glasses[id].kind == (old @glassware).glasses[id].kind
+  }
+
   for edit tray in @trays {
     var drinks = List<Size>()
     for id in tray.first_glass..tray.end_glass {

@@ -30,7 +30,7 @@ table outline(kind: Kind) -> [Str; 3] {
 }
 
 table dregs(kind: Kind) -> Str {
-  :flute  => "▀"
+  :flute  => "█"
   :coupe  => "█"
   :goblet => "▀█▀"
 }

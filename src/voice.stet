@@ -6,7 +6,7 @@ import ./pitch { Note, Pitch, pitch_of, top_note }
 pub const full_breath = 1000
 const breath_per_inhale = 18
 const breath_to_recover = full_breath * 2 / 3  // She needs this much to sing again after a gasp.
-pub const slide_speed = 50                     // in cents
+const slide_speed = 50                         // in cents
 
 pub type Breath = Int where 0 <= it <= full_breath
 
@@ -63,8 +63,8 @@ pub fn Voice.start_or_stop(edit self) {
 
 // Lets one tick pass, and returns what she sang in it.
 pub fn Voice.tick(edit self) -> Sound? {
-  // She slides and never jumps, and she can't get past a note in silence.
-  claim (@pitch - old @pitch).abs() <= slide_speed
+  // She slides by at most half a semitone, and she can't get past a note in silence.
+  claim (@pitch - old @pitch).abs() <= 50
   claim if result is none { @pitch == old @pitch }
 
   // She's heard whenever she's singing and has the breath, and that always uses some of it.
