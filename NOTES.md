@@ -18,3 +18,20 @@ SPEC.md is a short brief. These are the readings that the game takes, for the ow
 5. If I sweep past a still glass without stopping, it survives, however loud I am.
 6. My voice slides and never jumps, and I can't sing without spending breath.
 7. I'm never charged for a glass that I couldn't see.
+
+## Other rules that a player would notice
+- Her voice has moved away from a glass once it's a whole tone off. Nearer than that, the glass
+  still takes up some vibration.
+- Every glass in view hears her equally, wherever it is in the lobby. One that's partly in a doorway
+  is gray, and can't be rung or sipped.
+- A flute's limit is 50, a coupe's 70 and a goblet's 90. A coupe needs at least mf, and a goblet f.
+- A sip raises a flute by a semitone and the others by a whole tone, never beyond her range. A glass
+  holds up to three sips, and keeps its vibration through one.
+- A straw is in a glass for 1.6 seconds before the sip.
+- If she runs out of breath, she can't sing until two thirds of it is back, and Space has to be
+  pressed again then.
+- A breath or a spill ends a streak.
+- Waiters speed up as the bell nears, and later trays have more drinks, tuned closer to the empty
+  glasses.
+- The game waits while the terminal is too small. On a slow terminal it slows down, and skips nothing.
+- On the bill, Enter starts the next seed and r replays the same one. No singing key dismisses it.
