@@ -145,15 +145,19 @@ test "the bill itemizes an empty glass and a spill, and adds them up" {
     and lines[20] == "The manager would like a word. Madame owes 59"
 }
 
-// Sings at every glass in turn, until the bell.
+// Sings at the first whole glass in view, whether it's empty or full.
+fn Player.attack_a_glass(edit self) {
+  if @app.game.whole_glasses_in_view().first() is some(glass) {
+    @app.game.voice.steer(i8(glass.note - @app.game.voice.aim))
+  }
+
+  if @app.game.voice.activity is :breathing { @app.game.voice.start_or_stop() }
+}
+
 fn Player.wreck_the_lobby(edit self) {
   @app.game.voice.swell()
   while @app.scene is :playing {
-    if @app.game.whole_glasses_in_view().first() is some(glass) {
-      @app.game.voice.steer(i8(glass.note - @app.game.voice.aim))
-    }
-
-    if @app.game.voice.activity is :breathing { @app.game.voice.start_or_stop() }
+    @attack_a_glass()
     @app.advance()
   }
 }
@@ -212,6 +216,7 @@ test "the game waits while the terminal is too small" {
 }
 
 test "any keys can be pressed on a screen of any size" (choices: List<u8>, columns: u8, rows: u8) {
+  set_time_limit(120s)
   var player = Player.new()
   for choice in choices {
     events = player.session.active_events()
@@ -230,4 +235,18 @@ test "a clean performance ends in profit, with a kind review" {
   player.press("q")
   last_line = player.screen().lines()[20].words().list().join(" ")
   expect last_line == "A promising little tinkle. Madame takes home 11"
+}
+
+test "every frame of a riotous game can be drawn" {
+  set_time_limit(120s)
+  var player = Player.new(), frames = 0
+  player.app.game.voice.swell()
+  while player.app.scene is :playing {
+    player.attack_a_glass()
+    expect player.screen().contains("Bell in")
+    player.app.advance()
+    frames += 1
+  }
+
+  expect frames == last_tick and player.screen().contains("Bill for breakages")
 }
