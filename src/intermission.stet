@@ -6,7 +6,7 @@ import ./glassware { Glassware }
 import ./guest { Guest }
 import ./lobby { Lane, Spot, Tick, last_tick }
 import ./pitch { Note, pitch_of }
-import ./voice { Sound, Voice }
+import ./voice { Sound, Voice, after_tick, slides_or_breathes }
 
 // Distances along a lane, in columns.
 const glass_spacing = 11
@@ -105,6 +105,20 @@ spec fn has_faded(before: Glass, after: Glass) -> Bool {
 // Lets one tick pass.
 pub fn Intermission.advance(edit self) {
   claim @spots == old @spots and @tick == min(old @tick + 1, last_tick)
+
+  // Her voice gets one tick and nothing else, so it never jumps.
+  claim if old @tick < last_tick {
+    @voice == after_tick(old @voice) and slides_or_breathes(old @voice, @voice)
+  } else {
+    @voice == old @voice
+  }
+
+  // No glass gains vibration unless she pays for it in breath.
+  claim every id in 0..@spots.size {
+    if @glassware.glasses[id].vibration > (old @glassware).glasses[id].vibration {
+      @voice.breath < (old @voice).breath
+    }
+  }
 
   // A glass's note changes only at a sip, which raises it.
   claim every id in 0..@spots.size {

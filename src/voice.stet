@@ -29,35 +29,37 @@ pub type Voice {
   pub readonly breath: Breath = full_breath,
   pub readonly activity: Activity = :breathing,
 }
+  // Only time moves her pitch or her breath.
+  claim every method except [tick] { @pitch == old @pitch and @breath == old @breath }
 
 pub fn Voice.new() -> Voice { Voice {} }
 
 // Moves her aim up or down, as far as her range goes.
-pub fn Voice.steer(edit self, semitones: i8) {
-  claim @pitch == old @pitch and @breath == old @breath
-
-  @aim = (@aim + semitones).clamp(0, top_note)
-}
+pub fn Voice.steer(edit self, semitones: i8) { @aim = (@aim + semitones).clamp(0, top_note) }
 
 pub fn Voice.swell(edit self) {
-  claim @pitch == old @pitch and @breath == old @breath
-
   @loudness = Loudness.all.get(Int(@loudness) + 1) else @loudness
 }
 
 pub fn Voice.soften(edit self) {
-  claim @pitch == old @pitch and @breath == old @breath
-
   @loudness = Loudness.all.get(Int(@loudness) - 1) else @loudness
 }
 
 pub fn Voice.start_or_stop(edit self) {
-  claim @pitch == old @pitch and @breath == old @breath
-
   @activity = match @activity {
     :singing => :breathing
     :breathing => :singing
     :gasping => :gasping
+  }
+}
+
+// In one tick she either spends breath and slides by at most half a semitone, or keeps her pitch in
+// silence and gets back at most a fiftieth of her breath.
+pub spec fn slides_or_breathes(before: Voice, after: Voice) -> Bool {
+  if after.activity is :singing {
+    (after.pitch - before.pitch).abs() <= 50 and after.breath < before.breath
+  } else {
+    after.pitch == before.pitch and 0 <= after.breath - before.breath <= full_breath / 50
   }
 }
 
@@ -84,4 +86,10 @@ pub fn Voice.tick(edit self) -> Sound? {
   @breath -= @loudness.breath_cost
   @pitch += (pitch_of(@aim) - @pitch).clamp(-slide_speed, slide_speed)
   Sound { pitch: @pitch, loudness: @loudness }
+}
+
+pub spec fn after_tick(voice: Voice) -> Voice {
+  var later = voice
+  _ = later.tick()
+  later
 }
