@@ -112,6 +112,11 @@ pub spec fn after_hearing(glass: Glass, sound: Sound?) -> Glass {
   heard
 }
 
+// Whether a glass's vibration is just what one tick of this sound leaves, at its present note.
+pub spec fn has_heard_once(before: Glass, after: Glass, sound: Sound?) -> Bool {
+  after == after_hearing(Glass { ..after, vibration: before.vibration }, sound)
+}
+
 // The risk doesn't depend on the vibration, so what holds for one tick holds for a long note.
 pub proof fn risk_is_honest(glass: Glass, sound: Sound) {
   require not glass.is_broken()
@@ -147,4 +152,11 @@ pub spec fn after_sip(glass: Glass) -> Glass {
   var sipped = glass
   sipped.sip()
   sipped
+}
+
+// Whether it's the same glass, and its note has changed only by rising a step at each sip.
+pub spec fn is_retuned_fairly(before: Glass, after: Glass) -> Bool {
+  sips = before.sips_left - after.sips_left
+  step = if before.kind is :flute { 1 } else { 2 }
+  after.kind == before.kind and sips >= 0 and after.note == before.note + sips * step
 }

@@ -1,12 +1,12 @@
 // One game: ninety seconds of trays crossing the lobby while the soprano sings.
 import random { Rng }
 import ./catering { load_tray }
-import ./glass { Glass, Risk, after_hearing }
+import ./glass { Glass, Risk, after_hearing, has_heard_once, is_retuned_fairly }
 import ./glassware { Glassware }
 import ./guest { Guest }
 import ./lobby { Lane, Spot, Tick, last_tick }
 import ./pitch { Note, pitch_of }
-import ./voice { Sound, Voice, after_tick, slides_or_breathes }
+import ./voice { Sound, Voice, after_tick, slides_or_breathes, sound_of }
 
 // Distances along a lane, in columns.
 const glass_spacing = 11
@@ -86,14 +86,6 @@ pub fn Intermission.risk_at(self, note: Note) -> Risk {
   full_glasses.map(glass => glass.risk_from(sound)).max_by(risk => Int(risk)) else :still
 }
 
-spec fn is_retuned_fairly(before: Glass, after: Glass) -> Bool {
-  if after.sips_left < before.sips_left {
-    after.note > before.note
-  } else {
-    after.sips_left == before.sips_left and after.note == before.note
-  }
-}
-
 spec fn is_left_alone(glass: Glass, voice: Voice) -> Bool {
   voice.activity is not :singing or (voice.pitch - 100 * glass.note).abs() >= 200
 }
@@ -124,6 +116,26 @@ pub fn Intermission.advance(edit self) {
   claim every id in 0..@spots.size {
     is_retuned_fairly((old @glassware).glasses[id], @glassware.glasses[id])
   }
+
+  // Each glass hears exactly one tick of her voice if it's in view, and of silence if it isn't.
+  claim every id in 0..@spots.size {
+    if old @tick < last_tick {
+      sound = if @is_in_view(id) { sound_of(@voice) } else { none }
+      has_heard_once((old @glassware).glasses[id], @glassware.glasses[id], sound)
+    }
+  }
+
+  // Nobody sips from a glass that's out of sight.
+  claim every id in 0..@spots.size {
+    @is_in_view(id) or @glassware.glasses[id].sips_left == (old @glassware).glasses[id].sips_left
+  }
+
+  // A broken glass stays as it was, and after the bell so do all the others, and the bill.
+  claim every id, glass in (old @glassware).glasses {
+    if glass.is_broken() { @glassware.glasses[id] == glass }
+  }
+
+  claim if old @tick == last_tick { @glassware == old @glassware }
 
   // Until the bell, a glass fades whenever she's silent or at least a whole tone from it.
   claim every id in 0..@spots.size {
@@ -166,12 +178,17 @@ fn Intermission.let_guests_sip(edit self) {
   claim every id in 0..@spots.size {
     is_retuned_fairly((old @glassware).glasses[id], @glassware.glasses[id])
       and @glassware.glasses[id].vibration == (old @glassware).glasses[id].vibration
-      and @glassware.glasses[id].kind == (old @glassware).glasses[id].kind
+  }
+
+  claim every id, glass in (old @glassware).glasses {
+    if glass.is_broken() or not @is_in_view(id) { @glassware.glasses[id] == glass }
   }
 
   for edit tray in @trays {
     var drinks = List<Size>()
     for id in tray.first_glass..tray.end_glass {
+      invariant every drink in drinks { drink < @spots.size and @is_in_view(drink) }
+
       glass = @glassware.glasses[id]
       if @spots[id].is_in_view(@tick) and not glass.is_empty() and not glass.is_broken() {
         drinks.push(id)

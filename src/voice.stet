@@ -93,3 +93,12 @@ pub spec fn after_tick(voice: Voice) -> Voice {
   _ = later.tick()
   later
 }
+
+// What she sang in the tick that has just passed.
+pub spec fn sound_of(voice: Voice) -> Sound? {
+  if voice.activity is :singing {
+    Sound { pitch: voice.pitch, loudness: voice.loudness }
+  } else {
+    none
+  }
+}
