@@ -74,6 +74,9 @@ fn Glass.drive(self, sound: Sound) -> Vibration {
   power(sound.loudness) * resonance(@cents_from(sound.pitch)) / 100
 }
 
+// The most that one tick adds to a glass when she's this many cents above or below its note.
+pub spec fn loudest_drive(cents: Int) -> Int { power(:fortissimo) * resonance(cents.abs()) / 100 }
+
 fn fade(vibration: Vibration) -> Vibration { (vibration * fade_percent).ceil_div(100) }
 
 spec fn is_away(sound: Sound?, note: Note) -> Bool {

@@ -29,6 +29,9 @@ pub type Voice {
   pub readonly breath: Breath = full_breath,
   pub readonly activity: Activity = :breathing,
 }
+  // She's on a note or halfway between two, so every step of a slide is a full one.
+  claim @pitch % 50 == 0
+
   // Only time moves her pitch or her breath.
   claim every method except [tick] { @pitch == old @pitch and @breath == old @breath }
 
