@@ -71,6 +71,15 @@ pub fn Intermission.is_over(self) -> Bool { @tick == last_tick }
 pub fn Intermission.is_in_view(self, id: Size) -> Bool { @spots[id].is_in_view(@tick) }
 
 pub fn Intermission.whole_glasses_in_view(self) -> List<Glass> {
+  claim every id, glass in @glassware.glasses {
+    if @is_in_view(id) and not glass.is_broken() { result.has(glass) }
+  }
+
+  claim every glass in result {
+    not glass.is_broken()
+      and any id in 0..@spots.size { @is_in_view(id) and @glassware.glasses[id] == glass }
+  }
+
   var found = List<Glass>()
   for id, glass in @glassware.glasses {
     if @is_in_view(id) and not glass.is_broken() { found.push(glass) }
@@ -79,8 +88,21 @@ pub fn Intermission.whole_glasses_in_view(self) -> List<Glass> {
   found
 }
 
+pub spec fn is_drink_in_view(game: Intermission, id: Size) -> Bool {
+  glass = game.glassware.glasses[id]
+  game.is_in_view(id) and glass.sips_left > 0 and not glass.is_broken()
+}
+
+spec fn threat(game: Intermission, id: Size, note: Note) -> Risk {
+  sound = Sound { pitch: 100 * note, loudness: game.voice.loudness }
+  if is_drink_in_view(game, id) { game.glassware.glasses[id].risk_from(sound) } else { :still }
+}
+
 // The worst that holding this note, as loudly as she's singing now, would do to a full glass.
 pub fn Intermission.risk_at(self, note: Note) -> Risk {
+  claim every id in 0..@spots.size { Int(threat(self, id, note)) <= Int(result) }
+  claim result is :still or any id in 0..@spots.size { threat(self, id, note) == result }
+
   sound = Sound { pitch: pitch_of(note), loudness: @voice.loudness }
   full_glasses = @whole_glasses_in_view().filter(glass => not glass.is_empty())
   full_glasses.map(glass => glass.risk_from(sound)).max_by(risk => Int(risk)) else :still
