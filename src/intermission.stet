@@ -108,12 +108,34 @@ pub fn Intermission.risk_at(self, note: Note) -> Risk {
   full_glasses.map(glass => glass.risk_from(sound)).max_by(risk => Int(risk)) else :still
 }
 
+pub spec fn heard_by(game: Intermission, id: Size) -> Sound? {
+  if game.is_in_view(id) { sound_of(game.voice) } else { none }
+}
+
 spec fn is_left_alone(glass: Glass, voice: Voice) -> Bool {
   voice.activity is not :singing or (voice.pitch - 100 * glass.note).abs() >= 200
 }
 
 spec fn has_faded(before: Glass, after: Glass) -> Bool {
   before.is_broken() or after.vibration < before.vibration or after.vibration == 0
+}
+
+// Whether nothing has happened but that the player worked her controls, and at most one tick
+// passed.
+pub spec fn follows_fairly(before: Intermission, after: Intermission) -> Bool {
+  after.spots == before.spots
+    and if after.tick == before.tick {
+      after.glassware == before.glassware
+        and after.voice.pitch == before.voice.pitch
+        and after.voice.breath == before.voice.breath
+    } else {
+      after.tick == before.tick + 1
+        and slides_or_breathes(before.voice, after.voice)
+        and every id, glass in before.glassware.glasses {
+          is_retuned_fairly(glass, after.glassware.glasses[id])
+            and has_heard_once(glass, after.glassware.glasses[id], heard_by(after, id))
+        }
+    }
 }
 
 // Lets one tick pass.
@@ -142,8 +164,7 @@ pub fn Intermission.advance(edit self) {
   // Each glass hears exactly one tick of her voice if it's in view, and of silence if it isn't.
   claim every id in 0..@spots.size {
     if old @tick < last_tick {
-      sound = if @is_in_view(id) { sound_of(@voice) } else { none }
-      has_heard_once((old @glassware).glasses[id], @glassware.glasses[id], sound)
+      has_heard_once((old @glassware).glasses[id], @glassware.glasses[id], heard_by(self, id))
     }
   }
 

@@ -1,10 +1,10 @@
 // The proof that a sweep spares a still glass. The game doesn't run this module, which plays the
 // game's own ticks so that a claim can speak of many of them.
 import ./glass { Glass, Kind, has_heard_once, is_retuned_fairly, loudest_drive }
-import ./intermission { Intermission }
+import ./intermission { Intermission, heard_by }
 import ./lobby { last_tick }
 import ./pitch { Pitch, pitch_of }
-import ./voice { Sound, Voice, sound_of }
+import ./voice { Sound, Voice }
 
 pub table Direction | sign: Int {
   upward            | 1
@@ -94,13 +94,12 @@ fn sweep_one_tick(edit game: Intermission, direction: Direction) {
       can_stand_the_rest(game.glassware.glasses[id], game.voice.pitch, direction)
     }
   } by {
-    sound = if game.is_in_view(id) { sound_of(game.voice) } else { none }
     tick_is_allowed_for(
       glass,
       game.glassware.glasses[id],
       before.voice.pitch,
       game.voice.pitch,
-      sound,
+      heard_by(game, id),
       direction,
     )
   }

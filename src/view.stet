@@ -4,7 +4,7 @@ import extra/tui { Frame }
 import ./app { App }
 import ./bill
 import ./bill_view { draw_bill, items_per_page }
-import ./intermission { Intermission }
+import ./intermission { Intermission, follows_fairly }
 import ./lobby { clock_text, last_tick, tick_length, ticks_per_second }
 import ./lobby_view { draw_lobby }
 import ./paint { stage_columns, stage_rows }
@@ -16,6 +16,13 @@ const swoop = 4  // in semitones
 
 // This runs again after every key or timer, so it changes the state only inside a handler.
 pub fn show(edit app: App) {
+  // No key or timer gets around the rules, and a game only moves while the lobby is the scene.
+  claim match old app.scene {
+    :playing => follows_fairly(old app.game, app.game)
+    :bill(_) if app.scene is :playing => identical(app.game, Intermission.new(app.seed))
+    :opening | :paused | :bill(_) => identical(app.game, old app.game)
+  }
+
   ui.with_size((columns, rows) => {
     if columns < stage_columns or rows < stage_rows { return ask_for_room(columns, rows) }
     match app.scene {

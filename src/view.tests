@@ -215,6 +215,16 @@ test "the game waits while the terminal is too small" {
   expect player.screen() == before
 }
 
+test "a slow terminal slows the game down, and skips nothing" {
+  var player = Player.new()
+  player.press("x ")
+  for tick in 1..=5 {
+    player.session.advance(3s)
+    _ = player.screen()
+    expect player.app.game.tick == tick and player.app.game.voice.pitch == 1200 + 50 * tick
+  }
+}
+
 test "any keys can be pressed on a screen of any size" (choices: List<u8>, columns: u8, rows: u8) {
   set_time_limit(120s)
   var player = Player.new()
