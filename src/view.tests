@@ -1,61 +1,5 @@
-// A Session runs the view with no terminal.
-import ./glass { Glass }
-import ./lobby { Spot }
 import ./pitch { name_of }
-
-const up = "\x1b[A"
-const down = "\x1b[B"
-const right = "\x1b[C"
-const left = "\x1b[D"
-const shift_right = "\x1b[1;2C"
-
-type Player { app: App, session: ui.Session }
-
-// Starts a game with seed 1, past the opening screen.
-fn Player.new() -> Player {
-  var player = Player { app: App.new(1), session: ui.Session.new((80, 24)) }
-  player.press("\r")
-  player
-}
-
-// The gallery has an empty coupe at D5 and a full one at F#4. The foyer has a full goblet at F4 and
-// an empty coupe at A4.
-fn Player.with_two_trays() -> Player {
-  var player = Player.new()
-  edit game = player.app.game
-  game = Intermission.without_trays(1)
-  _ = game.add_tray(Spot { lane: :gallery, behind: -30 }, [
-    Glass.new(:coupe, 14, 0),
-    Glass.new(:coupe, 6, 1),
-  ])
-  _ = game.add_tray(Spot { lane: :foyer, behind: -30 }, [
-    Glass.new(:goblet, 5, 2),
-    Glass.new(:coupe, 9, 0),
-  ])
-  player
-}
-
-fn Player.screen(edit self) -> Text {
-  frame = @session.render((edit provider) => with ui.View = edit provider { show(edit @app) })
-  frame.text()
-}
-
-fn Player.press(edit self, keys: Str) {
-  @session.send_keys(keys)
-  _ = @screen()
-}
-
-fn Player.wait(edit self, time: Duration) {
-  for _ in 0..time.ms() / tick_length.ms() {
-    @session.advance(tick_length)
-    _ = @screen()
-  }
-}
-
-// Returns the column of the first `mark` in that row of the screen.
-fn Player.column_of(edit self, mark: Char, row: Size) -> Int? {
-  @screen().lines()[row].char_list().find(mark)
-}
+import ./player { Player, down, left, right, shift_right, up }
 
 test "the keys steer her aim and her loudness" {
   var player = Player.new()
@@ -143,23 +87,6 @@ test "the bill itemizes an empty glass and a spill, and adds them up" {
   expect lines[18] == "1 empty, 1 spilled Tips from admirers 15"
   expect lines[19] == "Less charges 74"
     and lines[20] == "The manager would like a word. Madame owes 59"
-}
-
-// Sings at the first whole glass in view, whether it's empty or full.
-fn Player.attack_a_glass(edit self) {
-  if @app.game.whole_glasses_in_view().first() is some(glass) {
-    @app.game.voice.steer(i8(glass.note - @app.game.voice.aim))
-  }
-
-  if @app.game.voice.activity is :breathing { @app.game.voice.start_or_stop() }
-}
-
-fn Player.wreck_the_lobby(edit self) {
-  @app.game.voice.swell()
-  while @app.scene is :playing {
-    @attack_a_glass()
-    @app.advance()
-  }
 }
 
 test "scrolling through a long bill shows each broken glass exactly once" {
