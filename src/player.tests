@@ -1,6 +1,7 @@
 // A player at the keyboard, for the tests of each part of the screen. A Session runs the real view
 // with no terminal.
 import extra/term_ui as ui
+import extra/tui { Color, Frame }
 import ./app { App }
 import ./glass { Glass }
 import ./intermission { Intermission }
@@ -39,9 +40,42 @@ pub fn Player.with_two_trays() -> Player {
   player
 }
 
-pub fn Player.screen(edit self) -> Text {
-  frame = @session.render((edit provider) => with ui.View = edit provider { show(edit @app) })
-  frame.text()
+// The glass is alone in the gallery, in column 30.
+pub fn Player.with_one_glass(glass: Glass) -> Player {
+  var player = Player.new()
+  player.app.game = Intermission.without_trays(1)
+  _ = player.app.game.add_tray(Spot { lane: :gallery, behind: -30 }, [glass])
+  player
+}
+
+fn Player.frame(edit self) -> Frame {
+  @session.render((edit provider) => with ui.View = edit provider { show(edit @app) })
+}
+
+pub fn Player.screen(edit self) -> Text { @frame().text() }
+
+pub data Cell { symbol: Char, color: Color }
+
+// The screen cell by cell, with its colors.
+pub type Picture { rows: List<List<Cell>> }
+
+pub fn Player.picture(edit self) -> Picture {
+  rows = @frame().runs().map(runs => runs.flat_map(run => {
+    run.text.char_list().map(symbol => Cell { symbol, color: run.style.color })
+  }))
+
+  Picture { rows }
+}
+
+// A cell beyond the edge is blank.
+pub fn Picture.cell(self, column: Int, row: Int) -> Cell {
+  @rows[row].get(column) else Cell { symbol: ' ', color: :usual }
+}
+
+pub fn Picture.text_around(self, center: Int, row: Int, radius: Int) -> Text {
+  var text = ""
+  for column in center - radius..=center + radius { text.push_char(@cell(column, row).symbol) }
+  text
 }
 
 pub fn Player.press(edit self, keys: Str) {
@@ -75,5 +109,23 @@ pub fn Player.wreck_the_lobby(edit self) {
   while @app.scene is :playing {
     @attack_a_glass()
     @app.advance()
+  }
+}
+
+// Plays a riotous game, and then a silent one in which every glass reaches the far door. Shows
+// `check` every seventh frame, which is out of step with all of the animations.
+pub fn watch_two_games(check: fn(Intermission, Picture)) {
+  for is_riotous in [true, false] {
+    var player = Player.new()
+    if is_riotous { player.press(up) }
+    while player.app.scene is :playing {
+      if is_riotous { player.attack_a_glass() }
+      if player.app.game.tick % 7 == 0 {
+        picture = player.picture()
+        check(player.app.game, picture)
+      }
+
+      player.app.advance()
+    }
   }
 }

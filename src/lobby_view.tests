@@ -1,0 +1,97 @@
+// These read the whole screen as the player gets it, so they also notice if something hides a
+// glass.
+import ./player { Player, up, watch_two_games }
+
+// As NOTES.md gives them.
+table limit_of(kind: Kind) -> Int {
+  :flute  => 50
+  :coupe  => 70
+  :goblet => 90
+}
+
+const note_names =
+  "C4 C#4 D4 D#4 E4 F4 F#4 G4 G#4 A4 A#4 B4 C5 C#5 D5 D#5 E5 F5 F#5 G5 G#5 A5 A#5 B5 C6"
+
+test "every whole glass in view shows its true note, vibration and limit, and no broken one does" {
+  var kinds_near_limit = List<Kind>(), wrecks = 0
+  watch_two_games((game, picture) => {
+    for id, glass in game.glassware.glasses {
+      if not game.is_in_view(id) { continue }
+      (center, top) = (game.spots[id].column(game.tick), top_of(game.spots[id].lane))
+      mark = picture.text_around(center, top + reading_row, 2)
+      note = picture.text_around(center, top + tray_row, 1)
+      if glass.vibration > 100 * limit_of(glass.kind) {
+        expect not mark.contains("/") and note == "═══"
+        wrecks += 1
+      } else {
+        expect mark.trim() == "{(glass.vibration + 99) / 100}/{limit_of(glass.kind)}"
+        expect note_names.words().get(glass.note) == note.trim()
+        if glass.vibration > 90 * limit_of(glass.kind) { kinds_near_limit.push_unique(glass.kind) }
+      }
+    }
+  })
+
+  expect kinds_near_limit.size == 3 and wrecks > 0
+}
+
+test "a glass's mark climbs to within one tick of its limit, and then it shatters" {
+  (kind, last_mark) = each((Kind.flute, "49/50"), (:coupe, "69/70"), (:goblet, "89/90"))
+  var player = Player.with_one_glass(Glass.new(kind, 12, each(0, 1))), marks = List<Text>()
+  player.press("{up} ")
+  while player.app.game.glassware.bill.is_empty() {
+    center = player.app.game.spots[0].column(player.app.game.tick)
+    marks.push(player.picture().text_around(center, 6, 2))
+    player.wait(40ms)
+  }
+
+  expect marks[0] == " 0/{limit_of(kind)}" and marks.is_sorted() and marks.last() == last_mark
+  expect player.screen().contains("✶") and not player.screen().contains("/{limit_of(kind)}")
+}
+
+// The colors from 232 up are the terminal's grays.
+expect paint.faint.color is :numbered(232..=255)
+expect paint.crystal.color is :numbered(0..=231) and paint.danger.color is :numbered(0..=231)
+expect paint.crystal.color != paint.danger.color
+
+test "a glass is gray while any of it is in a doorway, and otherwise shows whether it's empty" {
+  var doorways = Set<(Int, Bool)>()
+  watch_two_games((game, picture) => {
+    for id, glass in game.glassware.glasses {
+      if glass.is_broken() { continue }
+      (center, top) = (game.spots[id].column(game.tick), top_of(game.spots[id].lane))
+      is_in_doorway = center < 2 or center > 77
+      style = if is_in_doorway {
+        paint.faint
+      } else if glass.sips_left == 0 {
+        paint.crystal
+      } else {
+        paint.danger
+      }
+
+      for row in top + glass_row..=top + tray_row {
+        for column in max(center - 2, 0)..=min(center + 2, 79) {
+          cell = picture.cell(column, row)
+
+          // Wobbles and trays have their own colors.
+          if cell.symbol is ' ' | '(' | ')' | '═' { continue }
+          expect cell.color == style.color
+          if is_in_doorway { doorways.add((top, center < 2)) }
+        }
+      }
+    }
+  })
+
+  expect doorways.size == 4
+}
+
+test "a glass's shape shows its kind, and how much drink is left" {
+  (kind, bowls) = each(
+    (Kind.flute, [" │ │ ", " │▃│ ", " │▆│ ", " │█│ "]),
+    (:coupe, [`\   /`, `\▃▃▃/`, `\▆▆▆/`, `\███/`]),
+    (:goblet, ["┃   ┃", "┃▃▃▃┃", "┃▆▆▆┃", "┃███┃"]),
+  )
+  for sips, bowl in bowls {
+    var player = Player.with_one_glass(Glass.new(kind, 12, sips))
+    expect player.picture().text_around(30, 2, 2) == bowl
+  }
+}
