@@ -1,0 +1,91 @@
+import ./glass { Kind }
+import ./player { Picture, Player, up, watch_two_games }
+
+fn column_of_note(note: Int) -> Int { 4 + 3 * note }
+
+fn notes_marked(picture: Picture, row: Int, symbol: Char) -> Set<Int> {
+  var notes = Set<Int>()
+  for note in 0..=24 {
+    if picture.cell(column_of_note(note), row).symbol == symbol { notes.add(note) }
+  }
+
+  notes
+}
+
+test "the wobble on the scale and in the lobby widens at each quarter of the limit, and fades" {
+  (sips, mark, row) = each((0, "Y", 15), (1, "▼", 16))
+  var player = Player.with_one_glass(Glass.new(each(Kind.all), 12, sips)), widths = List<Int>()
+  player.press("{up} ")
+
+  // This ends before the first sip.
+  for _ in 0..40 {
+    picture = player.picture()
+    game = player.app.game
+    glass = game.glassware.glasses[0]
+    width = min(4 * glass.reading() / glass.kind.limit, 3)
+    widths.push(width)
+
+    // On a drink's right, the arrow for that sip takes the wobble's place.
+    on_scale = picture.text_around(column_of_note(12), row, 4).trim()
+    expect on_scale.starts_with("{"(".repeat(width)}{mark}")
+    if sips == 0 { expect on_scale.ends_with("Y{")".repeat(width)}") }
+
+    in_lobby = picture.text_around(game.spots[0].column(game.tick), 2, 6)
+    expect in_lobby.count("(") == width and in_lobby.count(")") == width
+
+    if width == 3 and game.voice.activity is :singing { player.press(" ") }
+    player.wait(40ms)
+  }
+
+  widths.dedup()
+  expect widths.first_items(6) == [0, 1, 2, 3, 2, 1]
+}
+
+test "the scale marks just the whole glasses in view, and the band shows each note's risk" {
+  watch_two_games((game, picture) => {
+    var empty = Set<Int>(), full = Set<Int>()
+    for id, glass in game.glassware.glasses {
+      if glass.is_broken() or not game.is_in_view(id) { continue }
+      if glass.sips_left == 0 { empty.add(glass.note) } else { full.add(glass.note) }
+    }
+
+    expect notes_marked(picture, 15, 'Y') == empty and notes_marked(picture, 16, '▼') == full
+    for note in 0..=24 {
+      (text, style) = match game.risk_at(note) {
+        :still => ("───", paint.safe)
+        :rings => ("~~~", paint.caution)
+        :breaks => ("▓▓▓", paint.danger)
+      }
+
+      expect picture.text_around(column_of_note(note), 17, 1) == text
+      expect picture.cell(column_of_note(note), 17).color == style.color
+    }
+  })
+}
+
+test "the helmet, the meters and the header follow the game" {
+  watch_two_games((game, picture) => {
+    voice = game.voice
+    column = column_of_note(voice.pitch / 100) + if voice.pitch % 100 == 0 { 0 } else { 2 }
+    expect picture.cell(column, 19).symbol == '▲'
+
+    meters = picture.text_around(40, 22, 40)
+    expect meters.count("■") == (voice.breath + 39) / 40
+    expect meters.contains("[{voice.loudness.mark}]")
+    expect meters.contains("singing") == (voice.activity is :singing)
+
+    header = picture.text_around(40, 0, 40)
+    seconds = 90 - game.tick / 25
+    purse = game.glassware.bill.sum(
+      item => item.tip - item.for_glass - item.for_drink - item.for_cleaning
+    )
+    expect header.contains("Bell in {seconds / 60}:{(seconds % 60).zero_pad(2)}")
+    expect header.contains(" {purse} crowns") and header.count("★") == game.glassware.streak
+  })
+}
+
+test "each note's name is below its place on the scale" {
+  var player = Player.new()
+  expect player.screen().lines()[18].trim_end()
+    == "    C4 C# D  D# E  F  F# G  G# A  A# B  C5 C# D  D# E  F  F# G  G# A  A# B  C6"
+}
