@@ -48,8 +48,10 @@ fn draw_glass_marks(edit frame: Frame, game: Intermission) {
   }
 }
 
-// Points from each glass that has a straw in it to the note that the sip will raise it to.
+// Points from each glass that has a straw in it to the note that the sip will raise it to. The
+// arrowheads are drawn last, so that no other arrow's dots hide one.
 fn draw_coming_sips(edit frame: Frame, game: Intermission) {
+  var heads = List<(Int, tui.Style)>()
   for tray in game.trays {
     :reaching(id) = tray.guest.habit else continue
     glass = game.glassware.glasses[id]
@@ -58,8 +60,11 @@ fn draw_coming_sips(edit frame: Frame, game: Intermission) {
     from = column_of(pitch_of(glass.note)) + 1
     to = column_of(pitch_of(glass.note_after_sip()))
     style = if glass.sips_left == 1 { paint.crystal } else { paint.danger }
-    frame.put(from, full_row, "{"·".repeat(to - from)}»", style)
+    frame.put(from, full_row, "·".repeat(to - from), style)
+    heads.push((to, style))
   }
+
+  for (column, style) in heads { frame.put(column, full_row, "»", style) }
 }
 
 fn row_of(glass: Glass) -> Int {

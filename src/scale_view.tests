@@ -1,4 +1,5 @@
 import ./glass { Kind }
+import ./lobby { Spot }
 import ./player { Picture, Player, up, watch_two_games }
 
 fn column_of_note(note: Int) -> Int { 4 + 3 * note }
@@ -88,4 +89,17 @@ test "each note's name is below its place on the scale" {
   var player = Player.new()
   expect player.screen().lines()[18].trim_end()
     == "    C4 C# D  D# E  F  F# G  G# A  A# B  C5 C# D  D# E  F  F# G  G# A  A# B  C6"
+}
+
+test "each coming sip's arrow points to its new note, even where two arrows overlap" {
+  var player = Player.new()
+  (first, second) = each((12, 13), (13, 12))
+  edit game = player.app.game
+  game = Intermission.without_trays(1)
+  _ = game.add_tray(Spot { lane: :gallery, behind: -30 }, [Glass.new(:coupe, first, 2)])
+  _ = game.add_tray(Spot { lane: :foyer, behind: -30 }, [Glass.new(:goblet, second, 2)])
+  player.wait(1s)
+  expect notes_marked(player.picture(), 16, '»') == Set.of([14, 15])
+  player.wait(1s)
+  expect notes_marked(player.picture(), 16, '▼') == Set.of([14, 15])
 }
