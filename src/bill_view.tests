@@ -1,0 +1,130 @@
+// These compare the bill that the player reads with the glasses that broke, and not with its items.
+import ./glass { Glass }
+import ./intermission { Intermission }
+import ./lobby { Spot }
+import ./player { Player, down, up }
+
+const page_up = "\x1b[5~"
+const page_down = "\x1b[6~"
+
+fn squeezed(text: Str) -> Text { text.words().list().join(" ") }
+
+fn page_of(edit player: Player) -> List<Text> {
+  player.screen().lines()[4..17].map(row => squeezed(row)).filter(row => not row.is_empty())
+}
+
+// Breaks all of these glasses, which ring at C5, in one breath, and asks for the bill.
+fn after_breaking(glasses: [Glass]) -> Player {
+  var player = Player.new()
+  player.app.game = Intermission.without_trays(1)
+  for glass in glasses {
+    _ = player.app.game.add_tray(Spot { lane: :gallery, behind: -30 }, [glass])
+  }
+
+  player.press("{up} ")
+  for _ in 0..25 { player.app.advance() }
+  player.press("q")
+  player
+}
+
+fn bill_for(kind: Kind, sips: Int) -> Text {
+  var player = after_breaking([Glass.new(kind, 12, sips)])
+  page_of(edit player).join("\n")
+}
+
+test bill_for {
+  :flute, 0  => "1 0:00 C5 Empty flute 3 · · 10"
+  :flute, 1  => "1 0:00 C5 Flute of champagne 3 9 60 ·"
+  :flute, 3  => "1 0:00 C5 Flute of champagne 3 27 60 ·"
+  :coupe, 0  => "1 0:00 C5 Empty coupe 4 · · 15"
+  :coupe, 1  => "1 0:00 C5 Coupe of Campari 4 7 60 ·"
+  :coupe, 3  => "1 0:00 C5 Coupe of Campari 4 21 60 ·"
+  :goblet, 0 => "1 0:01 C5 Empty goblet 5 · · 20"
+  :goblet, 1 => "1 0:01 C5 Goblet of claret 5 5 60 ·"
+  :goblet, 3 => "1 0:01 C5 Goblet of claret 5 15 60 ·"
+}
+
+// Returns the numbers of the items that are showing, and checks that the rules count the others.
+fn numbers_shown(edit player: Player, total: Int) -> List<Int> {
+  numbers =
+    page_of(edit player).map(row => row.cut(' ').0.to_int() else panic("each item has a number"))
+  expect numbers.size == min(total, 13)
+
+  (above, below) = (numbers[0] - 1, total - numbers[numbers.size - 1])
+  rows = player.screen().lines().map(row => squeezed(row.replace("─", "")))
+  expect rows[3] == if above == 0 { "" } else { "↑ {above} more" }
+  expect rows[17] == if below == 0 { "" } else { "↓ {below} more" }
+  numbers
+}
+
+test "the arrows and the page keys go through a bill of any length and back, and skip no item" {
+  total = each(1, 12, 13, 14, 26, 27, 40)
+  (forward, back, step) = each((down, up, 1), (page_down, page_up, 13))
+  var player = after_breaking(List.filled(total, Glass.new(:flute, 12, 0))), first = 1
+  for (key, change) in [(forward, step), (back, -step)] {
+    for _ in 0..=total / step + 1 {
+      expect numbers_shown(edit player, total) == List.filled_by(min(total, 13), row => first + row)
+      player.press(key)
+      first = (first + change).clamp(1, max(total - 12, 1))
+    }
+  }
+}
+
+test "an empty bill says so, however it's scrolled" {
+  var player = after_breaking([])
+  player.press(each(up, down, page_up, page_down))
+  expect page_of(edit player) == ["Nothing was broken."] and not player.screen().contains("more")
+}
+
+table wording(kind: Kind, sips: Int) -> Str {
+  :flute  | 0 => "Empty flute"
+  :flute  | _ => "Flute of champagne"
+  :coupe  | 0 => "Empty coupe"
+  :coupe  | _ => "Coupe of Campari"
+  :goblet | 0 => "Empty goblet"
+  :goblet | _ => "Goblet of claret"
+}
+
+test "paging through a whole game's bill lists each breakage in order, and the lines add up" {
+  var player = Player.new(), breakages = List<Text>()
+  player.press(up)
+  while player.app.scene is :playing {
+    player.attack_a_glass()
+    before = player.app.game.glassware.glasses
+    player.app.advance()
+    for id, glass in player.app.game.glassware.glasses {
+      if glass.is_broken() and not before[id].is_broken() {
+        time = clock_text(player.app.game.tick / 25)
+        breakages.push("{time} {name_of(glass.note)} {wording(glass.kind, glass.sips_left)}")
+      }
+    }
+  }
+
+  // The last page may overlap the one before it.
+  var listed = List<Text>()
+  for _ in 0..=breakages.size / 13 {
+    for row in page_of(edit player) { listed.push_unique(row) }
+    player.press(page_down)
+  }
+
+  expect breakages.size > 26 and listed.size == breakages.size
+  var charges = 0, tips = 0
+  for at, row in listed {
+    expect row.starts_with("{at + 1} {breakages[at]} ")
+    amounts = row.replace("·", "0")
+      .words()
+      .list()
+      .last_items(4)
+      .map(word => word.to_int() else panic("it's an amount"))
+    charges += amounts[..3].sum()
+    tips += amounts[3]
+  }
+
+  empty = breakages.count(breakage => breakage.contains("Empty"))
+  rows = player.screen().lines().map(row => squeezed(row))
+  expect rows[18] == "{empty} empty, {breakages.size - empty} spilled Tips from admirers {tips}"
+  expect rows[19] == "Less charges {charges}" and rows[20].ends_with("Madame owes {charges - tips}")
+}
+
+// README.md says that 450 crowns is a success.
+expect review(450).contains("success") and not review(449).contains("success")
