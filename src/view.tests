@@ -142,6 +142,25 @@ test "the game waits while the terminal is too small" {
   expect player.screen() == before
 }
 
+test "a larger terminal shows the same stage, whole and in the middle" {
+  var player = Player.new()
+  player.wait(1s)
+  stage = player.picture()
+  (size, left_margin, top_margin) = each(((81, 25), 0, 0), ((120, 24), 20, 0), ((200, 60), 60, 18))
+  player.session.resize(size)
+  larger = player.picture()
+  for row in 0..24 {
+    expect larger.text_around(left_margin + 40, top_margin + row, 40)
+      == stage.text_around(40, row, 40)
+  }
+}
+
+test "q quits from the opening screen, and from a terminal that's too small" {
+  var player = Player { app: App.new(1), session: ui.Session.new(each((80, 24), (40, 10))) }
+  player.press("q")
+  expect player.session.has_quit()
+}
+
 test "a slow terminal slows the game down, and skips nothing" {
   var player = Player.new()
   player.press("x ")
