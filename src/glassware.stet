@@ -20,6 +20,11 @@ pub type Glassware {
   // Each item describes its own glass, so an empty one is never billed as a spill.
   claim every item in @bill { describes(item, @glasses[item.glass_id]) }
 
+  // Nothing that's on the bill is ever changed or taken off.
+  claim every method {
+    @bill.size >= old @bill.size and @bill[..old @bill.size] == old @bill
+  }
+
 spec fn has_passed_limit(glass: Glass) -> Bool { glass.vibration > 100 * glass.kind.limit }
 
 spec fn describes(item: Item, glass: Glass) -> Bool {

@@ -22,6 +22,16 @@ pub fn Guest.new(spot: Spot) -> Guest { Guest { spot } }
 pub fn Guest.tick(edit self, edit rng: Rng, drinks: [Size]) -> Size? {
   claim if result is some(id) { drinks.has(id) and old @habit == :reaching(id) }
 
+  // A straw goes in with 40 ticks to wait, which is 1.6 seconds. They run out one at a time, and
+  // only then comes the sip.
+  claim if @habit is :reaching(_) {
+    @ticks_left == if @habit == old @habit { old @ticks_left - 1 } else { 40 }
+  }
+
+  claim if old @habit is :reaching(id) and drinks.has(id) {
+    (result is not none) == (old @ticks_left == 0)
+  }
+
   match @habit {
     :reaching(id) if not drinks.has(id) => @pause(edit rng)
     _ if @ticks_left > 0 => @ticks_left -= 1

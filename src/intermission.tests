@@ -94,3 +94,23 @@ test "guests keep sipping, and a glass's note changes only by rising at a sip" {
 
   expect sips >= 20
 }
+
+test "in a whole game, every sip comes after a straw has waited 40 ticks in that glass" {
+  var game = Intermission.new(u64(each(0..3))), went_in = Map<Int, Int>(), sips = 0
+  while not game.is_over() {
+    before = game.glassware.glasses
+    game.advance()
+    for id, glass in game.glassware.glasses {
+      if glass.sips_left == before[id].sips_left { continue }
+      expect went_in.get(id) == game.tick - 41
+      sips += 1
+    }
+
+    went_in.retain((id, _) => game.trays.any(tray => tray.guest.habit == :reaching(id)))
+    for tray in game.trays {
+      if tray.guest.habit is :reaching(id) and not went_in.has(id) { went_in[id] = game.tick }
+    }
+  }
+
+  expect sips >= 20
+}
