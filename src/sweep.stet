@@ -24,6 +24,8 @@ fn is_heading(voice: Voice, direction: Direction) -> Bool {
 // Plays any moves, from any point in a game, until she would hold a note or turn back.
 pub fn sweep(edit game: Intermission, direction: Direction, moves: [Move]) {
   claim game.spots == old game.spots
+
+  // Every glass that was still at the start is whole at the end.
   claim every id, glass in (old game).glassware.glasses {
     if glass.vibration == 0 { not game.glassware.glasses[id].is_broken() }
   }
@@ -105,6 +107,7 @@ fn sweep_one_tick(edit game: Intermission, direction: Direction) {
   }
 }
 
+// The worst case never gets worse, at the tick's sips or when the glass hears her.
 proof fn tick_is_allowed_for(
   before: Glass,
   after: Glass,
