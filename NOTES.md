@@ -27,7 +27,8 @@ SPEC.md is a short brief. These are the readings that the game takes, for the ow
 - A flute's limit is 50, a coupe's 70 and a goblet's 90. A coupe needs at least mf, and a goblet f.
 - A sip raises a flute by a semitone and the others by a whole tone, never beyond her range. A glass
   holds up to three sips, and keeps its vibration through one.
-- A straw is in a glass for 1.6 seconds before the sip.
+- A straw is in a glass for 1.6 seconds, and the sip comes at the next tick.
+- Where things overlap on the scale, a glass's mark hides a sip's arrow, and an arrow hides a wobble.
 - If she runs out of breath, she can't sing until two thirds of it is back, and Space has to be
   pressed again then.
 - A breath or a spill ends a streak.

@@ -34,28 +34,61 @@ spill costs you the glass, the drink and the cleaning. Taking home 450 crowns is
 
 ## What's proved
 
-- A glass is broken exactly when its stored vibration is past its limit.
-- Until the bell, an unbroken glass's vibration falls at every tick in which she's silent or at least
-  a whole tone away, until there's none left.
-- A sip always raises a glass's note, and nothing else in a tick changes it.
-- Each broken glass has exactly one item on the bill, and no other glass has any. The item has that
-  glass's kind and note, and is a spill only if the glass held a drink.
-- An empty glass earns more than it costs, and a spill earns nothing.
-- A glass can't break while any of it is outside the lobby's 80 columns.
-- Her pitch moves at most half a semitone in a tick, and never in silence. Singing always uses breath.
-- A sound that's rated harmless to a glass can't break it, however long it's held, unless a sip
-  retunes the glass. One that's rated dangerous adds vibration at every tick.
+The numbers are those of the rules in NOTES.md. A tick is a 25th of a second.
+
+1. A glass is broken exactly when its stored vibration is past its limit, and then it stays as it
+   is. Its limit never changes. In each tick of the game it hears exactly one tick of her voice, or
+   of silence if it's out of view.
+2. Until the bell, an unbroken glass's vibration falls at every tick in which she's silent or at
+   least a whole tone away, until there's none left.
+3. A sip raises a flute by a semitone and the others by a whole tone, and nothing else in a tick
+   changes a glass's note.
+4. Each broken glass has exactly one item on the stored bill, and no other glass has any. The item
+   has that glass's kind and note, is a spill exactly if the glass held a drink, and never changes.
+   An empty glass earns more than it costs, and a spill earns nothing.
+5. A still glass survives for as long as she keeps sliding one way whenever she sings. That holds
+   from any point in a game, even if she changes loudness, stops for breath, or chases a glass
+   that's sipped on the way. It ends once she holds a note or turns back.
+6. In each tick of the game, she either spends breath and moves at most half a semitone, or is
+   silent, keeps her pitch and gets back at most a fiftieth of her breath. No glass gains vibration
+   unless she spends breath.
+7. A glass can't break or be sipped while any of it is outside the lobby's 80 columns.
+
+**The keys.** No key or timer gets around those rules. During play, one can only work her controls
+or let a single tick pass. On the other screens the game stands still, until a new one is started
+from the bill.
+
+**The band.** A note's rating is the worst risk to any drink in view. If she's holding that note,
+the next tick bears it out: `─` adds vibration to none of those drinks, `~` breaks none, and `▓` adds
+to at least one. That leaves out a glass that's sipped, or passes a doorway, in that very tick, since
+the band changes then.
 
 ## What's only tested
 
-- A still glass survives a sweep across its note. That's tried for each kind of glass, loudness and
-  direction, on every note but the two ends.
-- Everything on the screen, including the band that combines those ratings, the bill's lines and its
-  totals. So are the keys, the trays' contents and the guests' timing.
+The proofs stop at the game's state. All that's drawn from it is tested, through the real view:
+
+- Each glass's note, vibration, limit and color, the scale's marks and band, the meters and the
+  header are compared with the state in every seventh frame of two whole games.
+- The wobbles, in the lobby and on the scale, are followed up and down for each kind of glass. The
+  straws and the sips' arrows have a few examples.
+- The bill's lines are tried for each kind of glass, empty and spilled, and its scrolling keys on
+  bills of up to 40 items. A whole game's pages and totals are compared with the glasses that broke.
+- The game waits on a terminal that's too small, skips nothing on a slow one, and is shown whole on a
+  large one.
+
+These are only tested too:
+
+- Which key works which control, and how long a breath lasts.
+- How much vibration a tick of her voice adds, and so how long a glass takes to break.
+- The prices, the tips and the streaks, and what's on the trays.
+- That a straw warns of every sip in a game. Only a single guest's countdown is proved.
 - In whole simulated games, a careful player can avoid every spill, and does far better than a
   careless one.
 
-The ranges of notes and ids are checked at run time wherever they aren't proved.
+## What's checked at run time
+
+The ranges of notes, ids and other numbers are checked as the game runs, wherever they aren't proved.
+The proofs say nothing about a tick that such a check stops.
 
 ## The code
 
@@ -69,4 +102,6 @@ In src/, the rules know nothing about the screen:
 | lobby, catering, guest | Where things are, what's on each tray, and who sips when |
 | intermission, app | One game, and the scenes around it |
 | view, the `_view` files, paint | The keys and the drawing |
+| sweep, band | The proofs of rule 5 and of the band's promise, which the game doesn't run |
+| player.tests | The player that the screen's tests share |
 | playtest.tests | Whole games, which check the balance after a change to the numbers |
