@@ -54,9 +54,10 @@ The numbers are those of the rules in NOTES.md. A tick is a 25th of a second.
    unless she spends breath.
 7. A glass can't break or be sipped while any of it is outside the lobby's 80 columns.
 
-**The keys.** No key or timer gets around those rules. During play, one can only work her controls
-or let a single tick pass. On the other screens the game stands still, until a new one is started
-from the bill.
+**The keys.** Whatever key or timer comes during play, at most one tick passes. If none does, the
+glasses, the bill, her pitch and her breath stay as they were. If one does, she slides or breathes
+once, and each glass in view hears her once. On the other screens the game stands still, until a new
+one is started from the bill.
 
 **The band.** A note's rating is the worst risk to any drink in view. If she's holding that note,
 the next tick bears it out: `─` adds vibration to none of those drinks, `~` breaks none, and `▓` adds
