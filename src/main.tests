@@ -1,7 +1,9 @@
 // These tests run the real main on a fake terminal. Time is simulated, so waiting takes no time.
 import sockets { FakeSignals }
 import system { FakeEnv, FakeLog, FakeStdin, FakeStdout }
+import tasks
 import unix { FakeTerminal }
+import extra/tui
 
 with Env = FakeEnv.new(),
   Log = FakeLog.new(),
@@ -49,4 +51,56 @@ test "a whole intermission ends with the bill for the seed that was asked for" {
 test "a seed has to be a whole number" {
   Env.arguments = ["--seed", each("-1", "high")]
   expect main() == 2
+}
+
+// A terminal that takes this long over each frame in turn, and after those takes no time.
+shared type SlowOutput { delays: List<Duration> }
+
+fn SlowOutput.next_delay(edit self) -> Duration {
+  if @delays.is_empty() { 0s } else { @delays.remove(0) }
+}
+
+shared port Delays = SlowOutput { next_delay }
+
+type SlowTerminal {}
+
+SlowTerminal is Stdout {
+  forward write, flush
+
+  fn write_unbuffered(self, data: [u8], more_ms: Int) -> Stdout.write_unbuffered {
+    if tasks.sleep(Delays.next_delay()) is not :woke { return :canceled }
+    Stdout.write_unbuffered(data, more_ms)
+  }
+}
+
+fn run_slowly(delays: List<Duration>) -> u8 {
+  with Delays = SlowOutput { delays }, Stdout = SlowTerminal {} { main() }
+}
+
+const end_of_frame = "\x1b[?2026l"
+
+// Plays the output so far on a terminal emulator, and returns each new screen that it showed.
+fn take_screens() -> List<Text> {
+  var pane = tui.Pane.new(80, 24, 0), screens = List<Text>()
+  for piece in Stdout.out.utf8_lossy().split_text(end_of_frame) {
+    screens.push(pane.frame(0).text())
+    _ = pane.push("{piece}{end_of_frame}".bytes)
+  }
+
+  Stdout.out = []
+  screens.dedup()
+  screens
+}
+
+test "a drink that would come into view while the terminal is stalled isn't spilled unseen" {
+  run_as_written()
+  Env.arguments = ["--seed", "1"]
+
+  // She holds F5. The terminal stalls after a second, and a drink at F5 is due after five.
+  Stdin.after(1s, "\rx\x1b[C ")
+  Stdin.after(11s, "q")
+  Stdin.after(20s, "q")
+  expect run_slowly(List.filled(25, 0s) + [10s]) == 0
+  bill = take_screens().last() else panic("nothing was drawn")
+  expect bill.contains("Nothing was broken.")
 }
