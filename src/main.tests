@@ -104,3 +104,32 @@ test "a drink that would come into view while the terminal is stalled isn't spil
   bill = take_screens().last() else panic("nothing was drawn")
   expect bill.contains("Nothing was broken.")
 }
+
+// Sings at the first glass, and returns what was shown in that long.
+fn screens_shown(delays: List<Duration>, time: Duration) -> List<Text> {
+  Env.arguments = ["--seed", "1"]
+  Stdin.after(1s, "\r\x1b[C\x1b[C ")
+  Stdin.after(1s + time, "\x03")
+  expect run_slowly(delays) == 130
+  take_screens().filter(screen => screen.contains("singing"))
+}
+
+table Delay     | time: Duration {
+  prompt        | 0s
+  within_a_tick | 15ms
+  one_tick      | 40ms
+  a_few_ticks   | 130ms
+  half_a_second | 500ms
+  stall         | 3s
+}
+
+test "however slow a terminal is, it shows the same screens as a quick one, and misses none" (
+  delays: [Delay; 12],
+) {
+  run_as_written()
+  set_time_limit(120s)
+  times = delays.map(delay => delay.time)
+  quick = screens_shown([], 1s)
+  slow = screens_shown(times, 1s + Duration.from_ms(times.sum(time => time.ms())))
+  expect slow.first_items(20) == quick[..20]
+}
