@@ -9,6 +9,10 @@ SPEC.md is a short brief. These are the readings that the game takes, for the ow
   she breathes, but each phrase begins where the last one ended.
 - **Are the empty glasses billed too?** Yes, since every broken glass is. Admirers tip more for an
   empty one than it costs, so the score is the tips less the charges.
+- **When has the player seen a frame?** Once the system has taken it for the terminal. So on a stalled
+  connection the game runs on until the buffers on the way are full, which is under a second on a
+  local terminal and can be much longer over SSH. The alternative is to have the terminal confirm
+  each frame, which would tie the game to a reply that may be late or lost.
 
 ## Rules that must always hold
 1. A glass breaks only when its stored vibration passes the limit that's marked on it.

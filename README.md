@@ -52,7 +52,8 @@ The numbers are those of the rules in NOTES.md. A tick is a 25th of a second.
 6. In each tick of the game, she either spends breath and moves at most half a semitone, or is
    silent, keeps her pitch and gets back at most a fiftieth of her breath. No glass gains vibration
    unless she spends breath.
-7. A glass can't break or be sipped while any of it is outside the lobby's 80 columns.
+7. A glass can't break or be sipped while any of it is outside the lobby's 80 columns. No tick passes
+   while the view is told that the terminal is behind. Telling it so is only tested.
 
 **The keys.** Whatever key or timer comes during play, at most one tick passes. If none does, the
 glasses, the bill, her pitch and her breath stay as they were. If one does, she slides or breathes
@@ -74,8 +75,8 @@ The proofs stop at the game's state. All that's drawn from it is tested, through
   straws and the sips' arrows have a few examples.
 - The bill's lines are tried for each kind of glass, empty and spilled, and its scrolling keys on
   bills of up to 40 items. A whole game's pages and totals are compared with the glasses that broke.
-- The game waits on a terminal that's too small, skips nothing on a slow one, and is shown whole on a
-  large one.
+- The game waits on a terminal that's too small, and is shown whole on a large one. Through the real
+  event loop, a slow or stalled terminal is sent the same screens as a quick one.
 
 These are only tested too:
 
@@ -103,6 +104,7 @@ In src/, the rules know nothing about the screen:
 | lobby, catering, guest | Where things are, what's on each tray, and who sips when |
 | intermission, app | One game, and the scenes around it |
 | view, the `_view` files, paint | The keys and the drawing |
+| drawing | Whether the terminal has taken the last frame |
 | sweep, band | The proofs of rule 5 and of the band's promise, which the game doesn't run |
 | player.tests | The player that the screen's tests share |
 | playtest.tests | Whole games, which check the balance after a change to the numbers |

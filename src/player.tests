@@ -49,7 +49,9 @@ pub fn Player.with_one_glass(glass: Glass) -> Player {
 }
 
 fn Player.frame(edit self) -> Frame {
-  @session.render((edit provider) => with ui.View = edit provider { show(edit @app) })
+  @session.render((edit provider) => with ui.View = edit provider {
+    show(edit @app, is_terminal_behind: false)
+  })
 }
 
 pub fn Player.screen(edit self) -> Text { @frame().text() }

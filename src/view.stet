@@ -15,7 +15,7 @@ import ./voice { Voice }
 const swoop = 4  // in semitones
 
 // This runs again after every key or timer, so it changes the state only inside a handler.
-pub fn show(edit app: App) {
+pub fn show(edit app: App, is_terminal_behind: Bool) {
   // No key or timer gets around the rules, and a game only moves while the lobby is the scene.
   claim match old app.scene {
     :playing => follows_fairly(old app.game, app.game)
@@ -23,11 +23,14 @@ pub fn show(edit app: App) {
     :opening | :paused | :bill(_) => identical(app.game, old app.game)
   }
 
+  // No time passes until the terminal has taken the last frame.
+  claim if is_terminal_behind and old app.scene is :playing { app.game.tick == old app.game.tick }
+
   ui.with_size((columns, rows) => {
     if columns < stage_columns or rows < stage_rows { return ask_for_room(columns, rows) }
     match app.scene {
       :opening => show_opening(edit app)
-      :playing => play(edit app)
+      :playing => play(edit app, is_terminal_behind)
       :paused => show_pause(edit app)
       :bill(first_item) => show_bill(edit app, first_item)
     }
@@ -63,7 +66,7 @@ fn show_pause(edit app: App) {
   if ui.is_pressed(:char('q')) { app.ask_for_bill() }
 }
 
-fn play(edit app: App) {
+fn play(edit app: App, is_terminal_behind: Bool) {
   on_stage((edit stage) => {
     draw_header(edit stage, app.game)
     draw_lobby(edit stage, app.game)
@@ -79,7 +82,7 @@ fn play(edit app: App) {
   })
 
   steer(edit app.game.voice)
-  if ui.every("tick", tick_length) { app.advance() }
+  if ui.every("tick", tick_length) and not is_terminal_behind { app.advance() }
   if ui.is_pressed(:char('p')) { app.pause() }
   if ui.is_pressed(:char('q')) { app.ask_for_bill() }
 }

@@ -161,7 +161,7 @@ test "q quits from the opening screen, and from a terminal that's too small" {
   expect player.session.has_quit()
 }
 
-test "a slow terminal slows the game down, and skips nothing" {
+test "a timer that comes late runs one tick, and doesn't catch up" {
   var player = Player.new()
   player.press("x ")
   for tick in 1..=5 {
