@@ -69,10 +69,10 @@ the band changes then.
 
 The proofs stop at the game's state. All that's drawn from it is tested, through the real view:
 
-- Each glass's note, vibration, limit and color, the scale's marks and band, the meters and the
-  header are compared with the state in every seventh frame of two whole games.
-- The wobbles, in the lobby and on the scale, are followed up and down for each kind of glass. The
-  straws and the sips' arrows have a few examples.
+- Each glass's note, vibration, limit, color and straw, the scale's marks, arrows and band, the
+  meters and the header are compared with the state in every seventh frame of two whole games.
+- The wobbles, in the lobby and on the scale, are followed up and down for each kind of glass. Each
+  kind's sips are followed from the arrow to the glass's new mark.
 - The bill's lines are tried for each kind of glass, empty and spilled, and its scrolling keys on
   bills of up to 40 items. A whole game's pages and totals are compared with the glasses that broke.
 - The game waits on a terminal that's too small, and is shown whole on a large one. Through the real

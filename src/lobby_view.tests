@@ -95,3 +95,18 @@ test "a glass's shape shows its kind, and how much drink is left" {
     expect player.picture().text_around(30, 2, 2) == bowl
   }
 }
+
+test "a straw bends into just those glasses that are about to be sipped" {
+  var lanes = List<Lane>()
+  watch_two_games((game, picture) => {
+    for id, spot in game.spots {
+      if not game.is_in_view(id) { continue }
+      above = picture.cell(spot.column(game.tick), top_of(spot.lane) + straw_row).symbol
+      has_straw = game.trays.any(tray => tray.guest.habit == :reaching(id))
+      expect (above is '╭' | '╮') == has_straw
+      if has_straw { lanes.push_unique(spot.lane) }
+    }
+  })
+
+  expect lanes.size == 2
+}

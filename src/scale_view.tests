@@ -103,3 +103,32 @@ test "each coming sip's arrow points to its new note, even where two arrows over
   player.wait(1s)
   expect notes_marked(player.picture(), 16, '▼') == Set.of([14, 15])
 }
+
+test "a sip's arrow points to where the glass's mark then appears, in that mark's color" {
+  sips = each(1..=3)
+  var player = Player.with_one_glass(Glass.new(each(Kind.all), 12, sips))
+  player.wait(1s)
+  before = player.picture()
+  player.wait(1s)
+  after = player.picture()
+
+  (mark, row) = if sips == 1 { ('Y', 15) } else { ('▼', 16) }
+  [note] = notes_marked(after, row, mark).keys() else panic("there's one glass")
+  expect notes_marked(before, 16, '»') == Set.of([note])
+  expect before.cell(column_of_note(note), 16).color == after.cell(column_of_note(note), row).color
+}
+
+test "every coming sip has an arrowhead, unless a drink's mark is there, and nothing else has" {
+  watch_two_games((game, picture) => {
+    var coming = Set<Int>()
+    for tray in game.trays {
+      :reaching(id) = tray.guest.habit else continue
+      glass = game.glassware.glasses[id]
+      if not glass.is_broken() {
+        coming.add(glass.note + if glass.kind is :flute { 1 } else { 2 })
+      }
+    }
+
+    expect notes_marked(picture, 16, '»') == coming.difference(notes_marked(picture, 16, '▼'))
+  })
+}
