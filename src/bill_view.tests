@@ -44,6 +44,18 @@ test bill_for {
   :goblet, 3 => "1 0:01 C5 Goblet of claret 5 15 60 ·"
 }
 
+test "the stars on a line of the bill say how many times its tip was multiplied" {
+  var player = after_breaking(List.filled(6, Glass.new(:flute, 12, 0)))
+  expect page_of(edit player) == [
+    "1 0:00 C5 Empty flute 3 · · 10",
+    "2 0:00 C5 Empty flute ★★ 3 · · 20",
+    "3 0:00 C5 Empty flute ★★★ 3 · · 30",
+    "4 0:00 C5 Empty flute ★★★★ 3 · · 40",
+    "5 0:00 C5 Empty flute ★★★★★ 3 · · 50",
+    "6 0:00 C5 Empty flute ★★★★★ 3 · · 50",
+  ]
+}
+
 // Returns the numbers of the items that are showing, and checks that the rules count the others.
 fn numbers_shown(edit player: Player, total: Int) -> List<Int> {
   numbers =

@@ -13,6 +13,7 @@ pub const down = "\x1b[B"
 pub const right = "\x1b[C"
 pub const left = "\x1b[D"
 pub const shift_right = "\x1b[1;2C"
+pub const shift_left = "\x1b[1;2D"
 
 pub data Player { app: App, session: ui.Session }
 

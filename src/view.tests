@@ -1,10 +1,18 @@
 import ./pitch { name_of }
-import ./player { Player, down, left, right, shift_right, up }
+import ./player { Player, down, left, right, shift_left, shift_right, up }
 
 test "the keys steer her aim and her loudness" {
   var player = Player.new()
   player.press("{right}{right}{left}x{shift_right}z{down}{down}{up}")
   expect player.app.game.voice.aim == 17 and player.screen().contains("[mf]")
+}
+
+test "each steering key moves her aim by its own step" {
+  (key, step) =
+    each((left, -1), (right, 1), ("z", -4), ("x", 4), (shift_left, -4), (shift_right, 4))
+  var player = Player.new()
+  player.press(key)
+  expect player.app.game.voice.aim == 12 + step
 }
 
 test "she moves along the scale once she sings" {
@@ -128,6 +136,14 @@ test "a pause stops the game and shows the program" {
   expect player.screen().contains("Tap to sing")
   player.press("p")
   expect player.screen() == before
+}
+
+test "q asks for the bill during a pause too" {
+  var player = Player.with_two_trays()
+  player.press("{right}{right} ")
+  player.wait(2s)
+  player.press("pq")
+  expect player.screen().contains("Empty coupe") and not player.session.has_quit()
 }
 
 test "the game waits while the terminal is too small" {
