@@ -13,6 +13,14 @@ SPEC.md is a short brief. These are the readings that the game takes, for the ow
   connection the game runs on until the buffers on the way are full, which is under a second on a
   local terminal and can be much longer over SSH. The alternative is to have the terminal confirm
   each frame, which would tie the game to a reply that may be late or lost.
+- **Should the band allow for a coming sip?** It doesn't, and only the arrow warns of one. So a long
+  mf note on `~` can spill a flute in the very tick that a sip raises it. The alternative is to rate
+  both notes while a straw is in, which leaves fewer safe gaps.
+- **Is holding an arrow key a sweep?** Not until the key repeats. She rests on the first semitone till
+  then, and half a second at ff breaks a flute there. The alternative is for an arrow to start a
+  slide that goes on until it's stopped.
+- **Must every glass be in view for long enough to break?** No. The last tray may still be coming in
+  at the bell. The alternative is to keep such a tray in the kitchen.
 
 ## Rules that must always hold
 1. A glass breaks only when its stored vibration passes the limit that's marked on it.
@@ -31,7 +39,9 @@ SPEC.md is a short brief. These are the readings that the game takes, for the ow
 - A flute's limit is 50, a coupe's 70 and a goblet's 90. A coupe needs at least mf, and a goblet f.
 - A sip raises a flute by a semitone and the others by a whole tone, never beyond her range. A glass
   holds up to three sips, and keeps its vibration through one.
-- A straw is in a glass for 1.6 seconds, and the sip comes at the next tick.
+- A straw is in a glass for 1.6 seconds, and the sip comes at the next tick. There's no sip if the
+  glass breaks or reaches the door first.
+- A glass begins to wobble at a quarter of its limit, and the wobble widens at each quarter after.
 - Where things overlap on the scale, a glass's mark hides a sip's arrow, and an arrow hides a wobble.
 - If she runs out of breath, she can't sing until two thirds of it is back, and Space has to be
   pressed again then.

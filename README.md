@@ -14,7 +14,7 @@ It needs a terminal of at least 80 by 24 that shows Unicode. It makes no sound a
 | Key | What it does |
 |-|-|
 | Space | Starts singing, or stops for breath. Tap it, and don't hold it. |
-| ← → | Slides a semitone |
+| ← → | Slides a semitone. If you hold it, she lingers there until the key repeats. |
 | z x, or Shift and ← → | Swoops four semitones |
 | ↑ ↓ | Sings louder or softer |
 | p | Pauses, and shows the instructions |
@@ -26,8 +26,9 @@ shakes the glasses a semitone away.
 
 The scale at the bottom shows empty glasses as `Y` and full ones as `▼`. Its band shows where you
 can linger at your present loudness: `─` is safe, `~` rings a full glass but can't break it, and `▓`
-will break one, so cross it quickly. When a guest's straw goes into a drink, `··»` points to the note
-that the sip will raise it to. A glass that's been drained is fair game.
+can break one, so cross it quickly. When a guest's straw goes into a drink, `··»` points to the note
+that the sip will raise it to. The band only moves with the sip, so a drink that's already ringing
+can break at once if it's raised to your note. A glass that's been drained is fair game.
 
 Admirers tip you for each empty glass, and up to five times as much for several in one breath. A
 spill costs you the glass, the drink and the cleaning. Taking home 450 crowns is a success.
@@ -48,7 +49,7 @@ The numbers are those of the rules in NOTES.md. A tick is a 25th of a second.
    An empty glass earns more than it costs, and a spill earns nothing.
 5. A still glass survives for as long as she keeps sliding one way whenever she sings. That holds
    from any point in a game, even if she changes loudness, stops for breath, or chases a glass
-   that's sipped on the way. It ends once she holds a note or turns back.
+   that's sipped on the way. It ends once she holds a note, even between two keys, or turns back.
 6. In each tick of the game, she either spends breath and moves at most half a semitone, or is
    silent, keeps her pitch and gets back at most a fiftieth of her breath. No glass gains vibration
    unless she spends breath.
