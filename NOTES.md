@@ -1,26 +1,12 @@
 # Notes
 
 ## Open questions
-SPEC.md is a short brief. These are the readings that the game takes, for the owner to overrule.
+These are the readings that the game takes of the ticket on dares, for the owner to overrule.
 
-- **Who chooses the glasses?** The player does. Every empty glass is fair game, and a glass with any
-  drink left in it counts as full.
-- **Can she change pitch in silence?** No, or she would never have to cross a note. She can aim while
-  she breathes, but each phrase begins where the last one ended.
-- **Are the empty glasses billed too?** Yes, since every broken glass is. Admirers tip more for an
-  empty one than it costs, so the score is the tips less the charges.
-- **When has the player seen a frame?** Once the system has taken it for the terminal. So on a stalled
-  connection the game runs on until the buffers on the way are full, which is under a second on a
-  local terminal and can be much longer over SSH. The alternative is to have the terminal confirm
-  each frame, which would tie the game to a reply that may be late or lost.
-- **Should the band allow for a coming sip?** It doesn't, and only the arrow warns of one. So a long
-  mf note on `~` can spill a flute in the very tick that a sip raises it. The alternative is to rate
-  both notes while a straw is in, which leaves fewer safe gaps.
-- **Is holding an arrow key a sweep?** Not until the key repeats. She rests on the first semitone till
-  then, and half a second at ff breaks a flute there. The alternative is for an arrow to start a
-  slide that goes on until it's stopped.
-- **Must every glass be in view for long enough to break?** No. The last tray may still be coming in
-  at the bell. The alternative is to keep such a tray in the kitchen.
+- **Why did she lose, if another glass breaks in a dare's very last tick?** Another glass, since it
+  broke before the time ran out. The alternative is to say that she was too late.
+- **Does the "Brava" under a won glass include the prize?** No. It shows the usual tip less the glass's
+  price, and the dare's line shows the prize. The alternative is to show all that her purse gained.
 
 ## Rules that must always hold
 1. A glass breaks only when its stored vibration passes the limit that's marked on it.
@@ -30,8 +16,15 @@ SPEC.md is a short brief. These are the readings that the game takes, for the ow
 5. If I sweep past a still glass without stopping, it survives, however loud I am.
 6. My voice slides and never jumps, and I can't sing without spending breath.
 7. I'm never charged for a glass that I couldn't see.
+8. I get a prize exactly when I break the dared glass in time, with no other broken after its first
+   second, and I get it once.
+9. I'm only dared to break an empty glass that could be broken alone just then, and that stays in
+   view until my time is up.
 
 ## Other rules that a player would notice
+- Every empty glass is fair game, dared or not. A glass with any drink left in it counts as full.
+- Empty glasses are billed too. The score is the tips, with the prizes, less the charges.
+- She can aim while she breathes, but each phrase begins where the last one ended.
 - Her voice has moved away from a glass once it's a whole tone off. Nearer than that, the glass
   still takes up some vibration.
 - Every glass in view hears her equally, wherever it is in the lobby. One that's partly in a doorway
@@ -43,10 +36,32 @@ SPEC.md is a short brief. These are the readings that the game takes, for the ow
   glass breaks or reaches the door first.
 - A glass begins to wobble at a quarter of its limit, and the wobble widens at each quarter after.
 - Where things overlap on the scale, a glass's mark hides a sip's arrow, and an arrow hides a wobble.
+  A dared glass's `♥` hides the `Y` of another on its note, and its wobble hides another's wobble.
 - If she runs out of breath, she can't sing until two thirds of it is back, and Space has to be
   pressed again then.
 - A breath or a spill ends a streak.
 - Waiters speed up as the bell nears, and later trays have more drinks, tuned closer to the empty
-  glasses.
+  glasses. The last tray may still be coming in at the bell.
 - The game waits while the terminal is too small. On a slow terminal it slows down, and skips nothing.
+  A frame counts as seen once the system has taken it, so a stall only holds the game when the
+  buffers on the way are full.
 - On the bill, Enter starts the next seed and r replays the same one. No singing key dismisses it.
+- The verdicts for a gain begin at 1, 300, 1000 and 1500 crowns.
+
+### Dares
+- One is open at a time, and it's made at the end of a tick. The first is due at tick 125, and each
+  later one 75 ticks after the last ended. If no glass suits then, it's made as soon as one does.
+- It lasts for the next 175 ticks, and isn't made unless they all fit by the bell. Its clock stops
+  whenever the game does.
+- A glass suits if it's whole and empty, hasn't been dared before, is in view now and for all 175
+  ticks, and is at least four semitones from her pitch, not her aim. At some loudness, its note also
+  has to break it and no other whole glass in view, judged as the band judges `▓`.
+- The dare is the one that's farthest from her pitch, and on a tie the higher. It stands even if a
+  later sip or arrival makes it harder.
+- She loses when time runs out, or when another glass breaks after the first 25 ticks, even in the
+  same tick as the dared one. Taking a breath doesn't matter.
+- The streak doesn't multiply a prize, and a loss costs nothing. Each game starts its dares afresh.
+- The dare's line gives the glass's kind and note, the softest loudness that breaks it, the prize and
+  the seconds left, rounded up. For 50 ticks after the end, it says what she won or why she lost.
+- On the bill, a won glass has a `♥`, and its tip and the total of tips include the prize. A dare
+  that's open when she asks for the bill counts as made and not won.
