@@ -65,3 +65,25 @@ test "a careful player has plenty to break, and can avoid every spill" {
   items = play(each(0..6), :careful)
   expect items.size >= 20 and not items.any(item => item.is_spill)
 }
+
+// Sums up a game as its breakages, their ticks, their notes, the charges and the streaks.
+fn summary(seed: Int, style: Style) -> [Int; 5] {
+  items = play(seed, style)
+  [
+    items.size,
+    items.sum(item => item.tick),
+    items.sum(item => Int(item.note)),
+    bill.total_charges(items),
+    items.sum(item => Int(item.streak)),
+  ]
+}
+
+// These were recorded before there were dares, which mustn't change how a seed plays.
+test summary {
+  1, :careful => [30, 32489, 394, 119, 52]
+  1, :greedy  => [41, 45936, 525, 766, 51]
+  1, :siren   => [22, 27718, 273, 1060, 10]
+  2, :careful => [29, 28878, 275, 122, 43]
+  2, :greedy  => [39, 46765, 399, 641, 47]
+  2, :siren   => [21, 26449, 221, 938, 13]
+}
