@@ -48,6 +48,8 @@ pub fn Dares.is_due(self, tick: Tick) -> Bool {
   @open is none and tick >= due and tick + dare_ticks <= last_tick
 }
 
+pub fn Dares.was_dared(self, id: Size) -> Bool { @past.any(past => past.dare.glass_id == id) }
+
 fn Dares.next_prize(self) -> Prize {
   if @past.last() is some(last) and last.outcome is :won {
     min(last.dare.prize + prize_step, top_prize)

@@ -1,6 +1,8 @@
 // One game: ninety seconds of trays crossing the lobby while the soprano sings.
 import random { Rng }
+import ./admirers { choose_glass }
 import ./catering { load_tray }
+import ./dare { Dares }
 import ./glass { Glass, Risk, after_hearing, has_heard_once, is_retuned_fairly }
 import ./glassware { Glassware }
 import ./guest { Guest }
@@ -23,6 +25,7 @@ pub type Intermission {
   pub readonly glassware: Glassware,
   pub readonly spots: List<Spot> = [],  // one for each glass, by its id
   pub readonly trays: List<Tray> = [],
+  pub readonly dares: Dares = Dares.new(),
   rng: Rng,
 }
   claim @spots.size == @glassware.glasses.size
@@ -199,20 +202,27 @@ pub fn Intermission.advance(edit self) {
   @let_guests_sip()
   sound = @voice.tick()
   if sound is none { @glassware.end_streak() }
-  @ring_glasses(sound)
+  broken = @ring_glasses(sound)
+  @dares.judge(@tick, broken)
+  if @dares.is_due(@tick) and choose_glass(self) is some(id) { @dares.make(id, @tick) }
 }
 
-// Only a glass that the player can see hears her.
-fn Intermission.ring_glasses(edit self, sound: Sound?) {
+// Only a glass that the player can see hears her. Returns the ids of those that this breaks.
+fn Intermission.ring_glasses(edit self, sound: Sound?) -> List<Size> {
   claim @spots == old @spots and @tick == old @tick and @voice == old @voice
   claim every id in 0..@spots.size {
     @glassware.glasses[id]
       == after_hearing((old @glassware).glasses[id], if @is_in_view(id) { sound } else { none })
   }
 
+  var broken = List<Size>()
   for id, spot in @spots {
+    was_whole = not @glassware.glasses[id].is_broken()
     @glassware.ring(id, if spot.is_in_view(@tick) { sound } else { none }, @tick)
+    if was_whole and @glassware.glasses[id].is_broken() { broken.push(id) }
   }
+
+  broken
 }
 
 // Guests only sip from glasses in view, so the player sees every sip.

@@ -44,6 +44,11 @@ pub fn Spot.is_in_view(self, tick: Tick) -> Bool {
   glass_radius <= @column(tick) < lobby_columns - glass_radius
 }
 
+// Nobody steps back, so a glass that's in view at both ends is in view all the way.
+pub fn Spot.stays_in_view(self, from: Tick, to: Tick) -> Bool {
+  @is_in_view(from) and @is_in_view(to)
+}
+
 expect tick_length * ticks_per_second == 1s
 
 test "the lanes cross in opposite directions" {
