@@ -75,6 +75,7 @@ pub fn total_charges(items: [Item]) -> Int { items.sum(item => item.charge()) }
 
 pub fn total_tips(items: [Item]) -> Int { items.sum(item => item.tip) }
 
+// This leaves out the prizes for dares.
 pub fn balance(items: [Item]) -> Int { total_tips(items) - total_charges(items) }
 
 test "an empty glass earns more as the streak grows, up to five times" {

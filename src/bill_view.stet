@@ -1,7 +1,9 @@
 // The itemized bill that ends an intermission.
 import extra/tui { Frame, Style }
 import ./bill { Item }
+import ./dare { Prize }
 import ./glass { Kind }
+import ./intermission { Intermission }
 import ./lobby { clock_text, ticks_per_second }
 import ./paint { bold, put_centered, stage_columns }
 import ./pitch { name_of }
@@ -28,25 +30,27 @@ fn review(balance: Int) -> Str {
     _ if balance < -300 => "Madame is barred from the building."
     _ if balance < 0 => "The manager would like a word."
     0 => "Nothing gained. How very dull."
-    1..=199 => "A promising little tinkle."
-    200..=449 => "The waiters have learned to flinch."
-    450..=749 => "A smashing success!"
+    1..=299 => "A promising little tinkle."
+    300..=999 => "The waiters have learned to flinch."
+    1000..=1499 => "A smashing success!"
     else => "La Divina! The glazier sends roses."
   }
 }
 
 // `first_item` is how far the list is scrolled.
-pub fn draw_bill(edit frame: Frame, items: [Item], first_item: Size, seed: u64) {
+pub fn draw_bill(edit frame: Frame, game: Intermission, first_item: Size, seed: u64) {
   put_centered(edit frame, stage_columns / 2, 0, "THE GRAND OPERA HOUSE", bold(paint.gold))
   subtitle = "Bill for breakages at performance no. {seed}"
   put_centered(edit frame, stage_columns / 2, 1, subtitle, paint.faint)
   heading = line("No.", "Time", "Note", "Item", ["Glass", "Drink", "Cleaning", "Tips"])
   frame.put(margin, first_item_row - 2, heading, bold(paint.plain))
 
+  items = game.glassware.bill
   page = items[first_item..].first_items(items_per_page)
   for row, item in page {
     style = if item.is_spill { paint.danger } else { paint.crystal }
-    frame.put(margin, first_item_row + row, item_line(first_item + row + 1, item), style)
+    text = item_line(first_item + row + 1, item, game.dares.prize_for(item.glass_id))
+    frame.put(margin, first_item_row + row, text, style)
   }
 
   if items.is_empty() {
@@ -61,7 +65,7 @@ pub fn draw_bill(edit frame: Frame, items: [Item], first_item: Size, seed: u64) 
 
   draw_rule(edit frame, first_item_row - 1, "↑", first_item)
   draw_rule(edit frame, totals_row, "↓", items.size - first_item - page.size)
-  draw_totals(edit frame, items)
+  draw_totals(edit frame, game)
 }
 
 fn line(number: Str, time: Str, note: Str, item: Str, amounts: [Text; 4]) -> Text {
@@ -69,15 +73,17 @@ fn line(number: Str, time: Str, note: Str, item: Str, amounts: [Text; 4]) -> Tex
   "{number.pad_start(3)}  {time}  {note.pad_end(4)}  {item.pad_end(21)}{columns}"
 }
 
-fn item_line(number: Int, item: Item) -> Text {
-  name = description(item.kind, item.is_spill)
-  line(
-    "{number}",
-    clock_text(item.tick / ticks_per_second),
-    name_of(item.note),
-    if item.streak > 1 { "{name} {"★".repeat(item.streak)}" } else { copy name },
-    [amount(item.for_glass), amount(item.for_drink), amount(item.for_cleaning), amount(item.tip)],
-  )
+fn item_line(number: Int, item: Item, prize: Prize?) -> Text {
+  var name: Text = description(item.kind, item.is_spill)
+  if item.streak > 1 { name.add(" {"★".repeat(item.streak)}") }
+  if prize is not none { name.add(" ♥") }
+  tips = item.tip + (prize else 0)
+  line("{number}", clock_text(item.tick / ticks_per_second), name_of(item.note), name, [
+    amount(item.for_glass),
+    amount(item.for_drink),
+    amount(item.for_cleaning),
+    amount(tips),
+  ])
 }
 
 fn amount(crowns: Int) -> Text {
@@ -92,14 +98,20 @@ fn draw_rule(edit frame: Frame, row: Int, arrow: Str, hidden: Int) {
   }
 }
 
-fn draw_totals(edit frame: Frame, items: [Item]) {
+fn draw_totals(edit frame: Frame, game: Intermission) {
+  items = game.glassware.bill
   spills = items.count(item => item.is_spill)
   tally = "{items.size - spills} empty, {spills} spilled"
   frame.put(margin, totals_row + 1, tally, paint.plain)
 
-  balance = bill.balance(items)
+  dares = game.dares
+  record = "Dares won: {dares.count_won()} of {dares.count_made()}, for {dares.winnings()} crowns"
+  frame.put(margin, totals_row + 2, record, paint.plain)
+
+  balance = game.purse()
+  tips = bill.total_tips(items) + dares.winnings()
   frame.put(margin, totals_row + 3, review(balance), bold(paint.gown))
-  draw_total(edit frame, totals_row + 1, "Tips from admirers", bill.total_tips(items), paint.plain)
+  draw_total(edit frame, totals_row + 1, "Tips from admirers", tips, paint.plain)
   draw_total(edit frame, totals_row + 2, "Less charges", bill.total_charges(items), paint.plain)
   if balance < 0 {
     draw_total(edit frame, totals_row + 3, "Madame owes", -balance, bold(paint.danger))

@@ -135,8 +135,98 @@ test "paging through a whole game's bill lists each breakage in order, and the l
   empty = breakages.count(breakage => breakage.contains("Empty"))
   rows = player.screen().lines().map(row => squeezed(row))
   expect rows[18] == "{empty} empty, {breakages.size - empty} spilled Tips from admirers {tips}"
-  expect rows[19] == "Less charges {charges}" and rows[20].ends_with("Madame owes {charges - tips}")
+  expect rows[19].starts_with("Dares won: {listed.count(row => row.contains("♥"))} of ")
+  expect rows[19].ends_with(" crowns Less charges {charges}")
+  expect rows[20].ends_with("Madame owes {charges - tips}")
 }
 
-// README.md says that 450 crowns is a success.
-expect review(450).contains("success") and not review(449).contains("success")
+test review {
+  0    => "Nothing gained. How very dull."
+  1    => "A promising little tinkle."
+  299  => "A promising little tinkle."
+  300  => "The waiters have learned to flinch."
+  999  => "The waiters have learned to flinch."
+  1000 => "A smashing success!"
+  1499 => "A smashing success!"
+  1500 => "La Divina! The glazier sends roses."
+}
+
+fn foot_of(edit player: Player) -> List<Text> {
+  player.screen().lines()[18..=20].map(row => squeezed(row))
+}
+
+test "a prize goes into her purse at once, and onto its glass's line, and no streak multiplies it" {
+  var player = Player.with_dare([Glass.new(:flute, 12, 0), Glass.new(:coupe, 4, 0)])
+  player.shatter(12)
+  expect player.screen().lines()[0].contains(" 7 crowns")
+  player.shatter(4)
+  expect player.screen().lines()[0].contains(" 73 crowns")
+  player.press("q")
+  expect page_of(edit player)
+    == ["1 0:05 C5 Empty flute 3 · · 10", "2 0:07 E4 Empty coupe ★★ ♥ 4 · · 70"]
+  expect foot_of(edit player) == [
+    "2 empty, 0 spilled Tips from admirers 80",
+    "Dares won: 1 of 1, for 40 crowns Less charges 7",
+    "A promising little tinkle. Madame takes home 73",
+  ]
+}
+
+test "the longest description keeps the columns in line" {
+  var player =
+    Player.with_dare(List.filled(4, Glass.new(:flute, 12, 0)) + [Glass.new(:goblet, 4, 0)])
+  player.shatter(12)
+  player.shatter(4)
+  player.press("q")
+  expect player.screen().lines()[7..=8].map(row => copy row.trim()) == [
+    "4  0:05  C5    Empty flute ★★★★             3        ·        ·       40",
+    "5  0:07  E4    Empty goblet ★★★★★ ♥         5        ·        ·      140",
+  ]
+}
+
+test "a dared glass that breaks too late has an ordinary line" {
+  var player = Player.with_dare([Glass.new(:flute, 16, 0)])
+  player.wait(6120ms)
+  player.shatter(16)
+  player.press("q")
+  expect player.app.game.tick == 301 and page_of(edit player) == ["1 0:12 E5 Empty flute 3 · · 10"]
+  expect foot_of(edit player)[1] == "Dares won: 0 of 1, for 0 crowns Less charges 3"
+}
+
+test "if the dared glass and another break in the same tick, each has an ordinary line" {
+  var player = Player.with_dare([Glass.new(:flute, 16, 0)])
+  player.bring(Glass.new(:flute, 16, 0))
+  player.wait(2080ms)
+  player.shatter(16)
+  player.press("q")
+  expect player.app.game.glassware.bill.map(item => item.tick) == [200, 200]
+  expect page_of(edit player)
+    == ["1 0:08 E5 Empty flute 3 · · 10", "2 0:08 E5 Empty flute ★★ 3 · · 20"]
+  expect foot_of(edit player)[1] == "Dares won: 0 of 1, for 0 crowns Less charges 6"
+}
+
+test "the foot counts the dares, even one that's still open, and a new game starts them afresh" {
+  var player = Player.with_dare([Glass.new(:flute, 0, 0)])
+  for round, note in [0, 4, 8, 12, 16, 20, 24] {
+    if round > 0 { player.bring(Glass.new(:flute, note, 0)) }
+    while player.app.game.dares.open is none { player.app.advance() }
+    if round == 5 { player.wait(7s) }
+    player.shatter(note)
+    player.press(" ")
+  }
+
+  made = each(7, 8)
+  if made == 8 { player.bring(Glass.new(:flute, 0, 0)) }
+  player.wait(3s)
+  player.press("q")
+  expect foot_of(edit player)[1].starts_with("Dares won: 6 of {made}, for 420 crowns ")
+
+  player.press(each("r", "\r"))
+  expect player.app.game.dares == dare.Dares.new()
+}
+
+test "a bill that's asked for before the first dare counts none" {
+  var player = Player.new()
+  player.wait(2s)
+  player.press("q")
+  expect foot_of(edit player)[1] == "Dares won: 0 of 0, for 0 crowns Less charges 0"
+}

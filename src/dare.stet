@@ -73,3 +73,14 @@ pub fn Dares.judge(edit self, tick: Tick, broken: [Size]) {
 }
 
 pub fn Dares.winnings(self) -> Int { @past.sum(past => past.winnings()) }
+
+// Returns the prize that she won with this glass, if she won one.
+pub fn Dares.prize_for(self, id: Size) -> Prize? {
+  @past.first_where(past => past.dare.glass_id == id and past.outcome is :won)?.dare.prize
+}
+
+pub fn Dares.count_won(self) -> Int { @past.count(past => past.outcome is :won) }
+
+pub fn Dares.count_made(self) -> Int {
+  @past.size + if @open is none { 0 } else { 1 }
+}

@@ -1,6 +1,7 @@
 // One game: ninety seconds of trays crossing the lobby while the soprano sings.
 import random { Rng }
 import ./admirers { choose_glass }
+import ./bill
 import ./catering { load_tray }
 import ./dare { Dares }
 import ./glass { Glass, Risk, after_hearing, has_heard_once, is_retuned_fairly }
@@ -70,6 +71,8 @@ pub fn Intermission.add_tray(edit self, front: Spot, glasses: [Glass]) -> Spot {
 }
 
 pub fn Intermission.is_over(self) -> Bool { @tick == last_tick }
+
+pub fn Intermission.purse(self) -> Int { bill.balance(@glassware.bill) + @dares.winnings() }
 
 pub fn Intermission.is_in_view(self, id: Size) -> Bool { @spots[id].is_in_view(@tick) }
 

@@ -5,7 +5,7 @@ import extra/tui { Color, Frame }
 import ./app { App }
 import ./glass { Glass }
 import ./intermission { Intermission }
-import ./lobby { Spot, tick_length }
+import ./lobby { Lane, Spot, tick_length }
 import ./view { show }
 
 pub const up = "\x1b[A"
@@ -47,6 +47,30 @@ pub fn Player.with_one_glass(glass: Glass) -> Player {
   player.app.game = Intermission.without_trays(1)
   _ = player.app.game.add_tray(Spot { lane: :gallery, behind: -30 }, [glass])
   player
+}
+
+// It's tick 125, and the first dare has just been made, of these glasses.
+pub fn Player.with_dare(glasses: [Glass]) -> Player {
+  var player = Player.new()
+  player.app.game = Intermission.without_trays(1)
+  for _ in 0..124 { player.app.advance() }
+  for glass in glasses { player.bring(glass) }
+  player.app.advance()
+  player
+}
+
+// Puts a glass on a tray of its own, in column 5 of the gallery.
+pub fn Player.bring(edit self, glass: Glass) {
+  behind = Lane.gallery.columns_walked(@app.game.tick) - 5
+  _ = @app.game.add_tray(Spot { lane: :gallery, behind }, [glass])
+}
+
+// Sings this note until something breaks, and doesn't stop for breath afterward.
+pub fn Player.shatter(edit self, note: Int) {
+  @app.game.voice.steer(i8(note - @app.game.voice.aim))
+  if @app.game.voice.activity is :breathing { @app.game.voice.start_or_stop() }
+  billed = @app.game.glassware.bill.size
+  while @app.game.glassware.bill.size == billed and @app.scene is :playing { @app.advance() }
 }
 
 fn Player.frame(edit self) -> Frame {

@@ -79,7 +79,7 @@ test "the helmet, the meters and the header follow the game" {
     seconds = 90 - game.tick / 25
     purse = game.glassware.bill.sum(
       item => item.tip - item.for_glass - item.for_drink - item.for_cleaning
-    )
+    ) + game.dares.past.filter(past => past.outcome is :won).sum(past => Int(past.dare.prize))
     expect header.contains("Bell in {seconds / 60}:{(seconds % 60).zero_pad(2)}")
     expect header.contains(" {purse} crowns") and header.count("★") == game.glassware.streak
   })

@@ -2,7 +2,6 @@
 import extra/term_ui as ui
 import extra/tui { Frame }
 import ./app { App }
-import ./bill
 import ./bill_view { draw_bill, items_per_page }
 import ./intermission { Intermission, follows_fairly }
 import ./lobby { clock_text, last_tick, tick_length, ticks_per_second }
@@ -91,7 +90,7 @@ fn play(edit app: App, is_terminal_behind: Bool) {
 // phrase.
 fn show_bill(edit app: App, first_item: Size) {
   on_stage((edit stage) => {
-    draw_bill(edit stage, app.game.glassware.bill, first_item, app.seed)
+    draw_bill(edit stage, app.game, first_item, app.seed)
     draw_keys(edit stage, [
       ("↑↓", "scroll"),
       ("Enter", "next performance"),
@@ -142,7 +141,7 @@ fn draw_header(edit stage: Frame, game: Intermission) {
   streak = game.glassware.streak
   if streak > 0 { stage.put(47, 0, "Streak {"★".repeat(streak)}", paint.gold) }
 
-  balance = bill.balance(game.glassware.bill)
+  balance = game.purse()
   purse = "{balance} crowns"
   purse_style = if balance < 0 { paint.danger } else { paint.gold }
   stage.put(stage_columns - 1 - purse.size, 0, purse, paint.bold(purse_style))

@@ -93,7 +93,7 @@ test "the bill itemizes an empty glass and a spill, and adds them up" {
   expect lines[4] == "1 0:01 D5 Empty coupe 4 · · 15"
   expect lines[5] == "2 0:03 G4 Goblet of claret 5 5 60 ·" and lines[6] == ""
   expect lines[18] == "1 empty, 1 spilled Tips from admirers 15"
-  expect lines[19] == "Less charges 74"
+  expect lines[19] == "Dares won: 0 of 0, for 0 crowns Less charges 74"
     and lines[20] == "The manager would like a word. Madame owes 59"
 }
 
