@@ -109,6 +109,13 @@ pub fn Glass.risk_from(self, sound: Sound) -> Risk {
   if added == 0 { :still } else if added <= fade(@kind.limit * mark) { :rings } else { :breaks }
 }
 
+// The softest that she can break it by holding its note. Fortissimo breaks any glass.
+pub fn Glass.softest_to_break(self) -> Loudness {
+  Loudness.all.first_where(
+    loudness => @risk_from(Sound { pitch: pitch_of(@note), loudness }) is :breaks
+  ) else :fortissimo
+}
+
 pub spec fn after_hearing(glass: Glass, sound: Sound?) -> Glass {
   var heard = glass
   heard.hear(sound)

@@ -54,6 +54,12 @@ pub fn draw_lobby(edit frame: Frame, game: Intermission) {
   }
 
   for tray in game.trays { draw_tray(edit frame, game, tray) }
+
+  // The heart comes last, since a straw may pass over its glass.
+  if game.dares.open is some(dare) {
+    spot = game.spots[dare.glass_id]
+    frame.put(spot.column(game.tick), top_of(spot.lane) + straw_row, "♥", bold(paint.rose))
+  }
 }
 
 fn draw_tray(edit frame: Frame, game: Intermission, tray: Tray) {

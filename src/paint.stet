@@ -18,6 +18,7 @@ pub const skin = ink(223)
 pub const safe = ink(78)
 pub const caution = ink(214)
 pub const danger = ink(203)
+pub const rose = ink(213)
 pub const crystal = ink(123)
 pub const jacket = ink(60)
 pub const tailcoat = ink(137)

@@ -31,21 +31,29 @@ pub fn draw_scale(edit frame: Frame, game: Intermission) {
 }
 
 // Marks each glass above its note, so that the player needn't look away from the scale. The marks
-// are drawn last, so that no wobble hides one.
+// are drawn last, so that no wobble hides one, and the dared glass goes on top of the others.
 fn draw_glass_marks(edit frame: Frame, game: Intermission) {
   glasses = game.whole_glasses_in_view().sorted_by(glass => wobble(glass))
-  for glass in glasses {
-    width = wobble(glass)
-    waves = "{"(".repeat(width)} {")".repeat(width)}"
-    column = column_of(pitch_of(glass.note))
-    put_centered(edit frame, column, row_of(glass), waves, paint.of_wobble(width))
-  }
+  dared = game.dares.open.map(dare => game.glassware.glasses[dare.glass_id])
+  for glass in glasses { draw_wobble(edit frame, glass) }
+  if dared is some(glass) { draw_wobble(edit frame, glass) }
 
   draw_coming_sips(edit frame, game)
   for glass in glasses {
     mark = if glass.is_empty() { "Y" } else { "▼" }
     frame.put(column_of(pitch_of(glass.note)), row_of(glass), mark, bold(paint.of_glass(glass)))
   }
+
+  if dared is some(glass) {
+    frame.put(column_of(pitch_of(glass.note)), empty_row, "♥", bold(paint.rose))
+  }
+}
+
+fn draw_wobble(edit frame: Frame, glass: Glass) {
+  width = wobble(glass)
+  waves = "{"(".repeat(width)} {")".repeat(width)}"
+  column = column_of(pitch_of(glass.note))
+  put_centered(edit frame, column, row_of(glass), waves, paint.of_wobble(width))
 }
 
 // Points from each glass that has a straw in it to the note that the sip will raise it to. The

@@ -50,7 +50,11 @@ test "the scale marks just the whole glasses in view, and the band shows each no
       if glass.sips_left == 0 { empty.add(glass.note) } else { full.add(glass.note) }
     }
 
-    expect notes_marked(picture, 15, 'Y') == empty and notes_marked(picture, 16, '▼') == full
+    var dared = Set<Int>()
+    if game.dares.open is some(dare) { dared.add(game.glassware.glasses[dare.glass_id].note) }
+    expect notes_marked(picture, 15, '♥') == dared
+    expect notes_marked(picture, 15, 'Y') == empty.difference(dared)
+    expect notes_marked(picture, 16, '▼') == full
     for note in 0..=24 {
       (text, style) = match game.risk_at(note) {
         :still => ("───", paint.safe)

@@ -3,6 +3,7 @@ import extra/term_ui as ui
 import extra/tui { Frame }
 import ./app { App }
 import ./bill_view { draw_bill, items_per_page }
+import ./dare_view { draw_dare }
 import ./intermission { Intermission, follows_fairly }
 import ./lobby { clock_text, last_tick, tick_length, ticks_per_second }
 import ./lobby_view { draw_lobby }
@@ -69,6 +70,7 @@ fn play(edit app: App, is_terminal_behind: Bool) {
   on_stage((edit stage) => {
     draw_header(edit stage, app.game)
     draw_lobby(edit stage, app.game)
+    draw_dare(edit stage, app.game)
     draw_scale(edit stage, app.game)
     draw_keys(edit stage, [
       ("←→", "slide"),

@@ -1,0 +1,114 @@
+import extra/term_ui as ui
+import ./app { App }
+import ./glass { Glass, Kind }
+import ./player { Player, up, watch_two_games }
+
+fn line_of(edit player: Player) -> Text { player.screen().lines()[14].replace("▀", "").trim() }
+
+fn first_line(kind: Kind, note: Int) -> Text {
+  var player = Player.with_dare([Glass.new(:flute, 14, 0), Glass.new(kind, note, 0)])
+  line_of(edit player)
+}
+
+test first_line {
+  :goblet, 20 => "♥ Dare: just the goblet on G#5, at f, for 40 crowns. 7 seconds left"
+  :coupe, 4   => "♥ Dare: just the coupe on E4, at mf, for 40 crowns. 7 seconds left"
+  :flute, 8   => "♥ Dare: just the flute on G#4, at p, for 40 crowns. 7 seconds left"
+  :flute, 9   => ""
+}
+
+test "the seconds are rounded up, and for 50 ticks after the last the line says she was too late" {
+  var player = Player.with_dare([Glass.new(:coupe, 4, 0)]), endings = List<Text>()
+  for _ in 125..400 {
+    line = line_of(edit player)
+    endings.push(line.cut_text("crowns. ").1 else line)
+    player.wait(40ms)
+  }
+
+  countdown = [7, 6, 5, 4, 3, 2].flat_map(seconds => List.filled(25, "{seconds} seconds left"))
+  expect endings[..150] == countdown and endings[150..175].all(text => text == "1 second left")
+  expect endings[175..225].all(text => text == "Dare lost: too late.")
+  expect endings[225..].all(text => text.is_empty())
+}
+
+test "the line says what she won, and the next dare is for more" {
+  var player = Player.with_dare([Glass.new(:coupe, 4, 0), Glass.new(:flute, 16, 0)])
+  player.shatter(4)
+  player.wait(1960ms)
+  expect line_of(edit player) == "Dare won! The prize is 40 crowns."
+  player.wait(40ms)
+  expect line_of(edit player) == ""
+  player.wait(1s)
+  expect line_of(edit player) == "♥ Dare: just the flute on E5, at p, for 60 crowns. 7 seconds left"
+}
+
+test "another glass may break in tick 150, but in tick 151 it loses the dare and the hearts go" {
+  (tick, hearts) = each((150, 3), (151, 0))
+  var player = Player.with_dare([Glass.new(:coupe, 4, 0), Glass.new(:flute, 12, 0)])
+  player.wait(40ms * (tick - 125 - 17))
+  player.shatter(12)
+  expect player.app.game.tick == tick and player.screen().count("♥") == hearts
+  expect (line_of(edit player) == "Dare lost: another glass broke.") == (tick == 151)
+}
+
+test "a dare's clock stops in a pause and on a small terminal, and she can still win in tick 300" {
+  var player = Player.with_dare([Glass.new(:flute, 16, 0)])
+  player.wait(3s)
+  player.press("p")
+  player.wait(60s)
+  player.press("p")
+  player.session.resize((79, 24))
+  expect player.screen().contains("needs a terminal")
+  player.wait(10s)
+  player.session.resize((80, 24))
+  expect line_of(edit player).ends_with("4 seconds left") and player.app.game.tick == 200
+
+  player.wait(3080ms)
+  player.shatter(16)
+  expect player.app.game.tick == 300 and line_of(edit player).starts_with("Dare won!")
+}
+
+test "the heart on the scale has its own glass's wobble, even among other glasses" {
+  var player = Player.with_dare([Glass.new(:coupe, 4, 0)]), marks = List<Text>()
+  player.bring(Glass.new(:goblet, 4, 0))
+  player.press("{up}zz ")
+  while player.app.game.dares.open is not none {
+    marks.push(player.picture().text_around(16, 15, 4).trim())
+    player.wait(40ms)
+  }
+
+  marks.dedup()
+  expect marks == ["♥", "(♥)", "((♥))", "(((♥)))"]
+}
+
+test "a neighbor's wider wobble hides neither the heart nor its wobble" {
+  var player = Player.with_dare([Glass.new(:coupe, 4, 0)])
+  player.bring(Glass.new(:flute, 5, 0))
+  player.press("{up}zz\x1b[C ")
+  player.wait(840ms)
+  expect player.picture().text_around(16, 15, 6) == "     (♥)(Y)))"
+}
+
+test "in whole games, the hearts mark just the dared glass, and the line names it" {
+  var dared = Set<Int>()
+  watch_two_games((game, picture) => {
+    hearts = List.filled_by(24, row => picture.text_around(40, row, 40).count("♥")).sum()
+    expect hearts == if game.dares.open is none { 0 } else { 3 }
+
+    dare = game.dares.open else return
+    (glass, spot) = (game.glassware.glasses[dare.glass_id], game.spots[dare.glass_id])
+    expect picture.cell(spot.column(game.tick), if spot.lane is :gallery { 1 } else { 8 }).symbol
+      == '♥'
+    expect picture.cell(4 + 3 * glass.note, 15).symbol == '♥'
+    expect picture.text_around(40, 14, 40).contains(" {glass.kind.name} on {name_of(glass.note)}, ")
+    dared.add(dare.made_at)
+  })
+
+  expect dared.size >= 8
+}
+
+test "the opening screen explains dares" {
+  var player = Player { app: App.new(1), session: ui.Session.new((80, 24)) }
+  expect player.screen().contains("A dare. Break just this glass within seven seconds.")
+  expect player.screen().contains("Pause, and read this again.")
+}
