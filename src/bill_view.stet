@@ -24,7 +24,8 @@ table description(kind: Kind, is_spill: Bool) -> Str {
   :goblet | true  => "Goblet of claret"
 }
 
-// A careful player who never changes her loudness takes home about 500 crowns.
+// A careful player takes home about 800 crowns if she ignores the dares, and 1300 if she goes for
+// them.
 fn review(balance: Int) -> Str {
   match balance {
     _ if balance < -300 => "Madame is barred from the building."

@@ -1,10 +1,12 @@
 // Whole games, played in several styles, to check that the game rewards what it's about.
 import ./bill { Item }
+import ./dare_model { Model }
 import ./intermission { Intermission }
 import ./pitch { Note }
 
 type Style =
   | careful  // goes for the nearest empty glass that's in a safe gap
+  | daring   // is careful, but goes for a dared glass first, and as softly as it allows
   | greedy   // goes for the nearest empty glass, whatever is beside it
   | siren    // wails up and down the scale without looking
 
@@ -19,9 +21,19 @@ fn nearest_target(game: Intermission, style: Style) -> Note? {
   targets.map(glass => glass.note).min_by(note => (note - game.voice.aim).abs())
 }
 
+// Sets her loudness for the open dare, if there is one, and returns the note to go for.
+fn take_up_dare(edit game: Intermission) -> Note? {
+  dared = game.dares.open.map(dare => game.glassware.glasses[dare.glass_id])
+  loudness = dared?.softest_to_break() else :fortissimo
+  while Int(game.voice.loudness) < Int(loudness) { game.voice.swell() }
+  while Int(game.voice.loudness) > Int(loudness) { game.voice.soften() }
+  dared?.note else nearest_target(game, :careful)
+}
+
 fn decide(edit game: Intermission, style: Style) {
   target: Note? = match style {
     :careful | :greedy => nearest_target(game, style)
+    :daring => take_up_dare(edit game)
     :siren => (game.tick / ticks_per_decision % 48 - 24).abs()
   }
 
@@ -31,12 +43,16 @@ fn decide(edit game: Intermission, style: Style) {
   if wants_to_sing != is_singing { game.voice.start_or_stop() }
 }
 
-fn play(seed: Int, style: Style) -> List<Item> {
-  var game = Intermission.new(u64(seed))
+fn play(seed: Int, style: Style) -> List<Item> { play_game(u64(seed), style).glassware.bill }
+
+// Whatever the style, the dares have to agree with the model after every tick.
+fn play_game(seed: u64, style: Style) -> Intermission {
+  var game = Intermission.new(seed), model = Model.new()
   game.voice.swell()
   while not game.is_over() {
     if game.tick % ticks_per_decision == 0 { decide(edit game, style) }
     game.advance()
+    model.follow(game)
   }
 
   // Whatever the style, each broken glass is on the bill once.
@@ -46,7 +62,7 @@ fn play(seed: Int, style: Style) -> List<Item> {
   }
 
   expect game.glassware.bill.map(item => Int(item.glass_id)).sorted() == broken
-  game.glassware.bill
+  game
 }
 
 fn mean_balance(style: Style) -> Int {
@@ -86,4 +102,33 @@ test summary {
   2, :careful => [29, 28878, 275, 122, 43]
   2, :greedy  => [39, 46765, 399, 641, 47]
   2, :siren   => [21, 26449, 221, 938, 13]
+}
+
+test "a prize is paid just when the bill shows that she earned it" (seed: u64, style: Style) {
+  set_time_limit(120s)
+  game = play_game(seed, style)
+  items = game.glassware.bill
+  var prizes = 0
+  for past in game.dares.past {
+    dare = past.dare
+    is_earned = items.any(item => {
+      item.glass_id == dare.glass_id
+        and not item.is_spill
+        and dare.made_at < item.tick <= dare.made_at + 175
+        and items.all(other => other == item or not (dare.made_at + 25 < other.tick <= item.tick))
+    })
+
+    expect game.dares.prize_for(dare.glass_id) == if is_earned { dare.prize } else { none }
+    if is_earned { prizes += dare.prize }
+  }
+
+  expect game.dares.open is none and game.purse() == bill.balance(items) + prizes
+}
+
+fn mean_purse(style: Style) -> Int {
+  List.filled_by(6, seed => play_game(u64(seed), style).purse()).sum() / 6
+}
+
+test "on average it takes a player who goes for the dares to make a success" {
+  expect mean_purse(:careful) < 1000 and mean_purse(:daring) >= 1000
 }
