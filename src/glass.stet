@@ -111,6 +111,11 @@ pub fn Glass.risk_from(self, sound: Sound) -> Risk {
 
 // The softest that she can break it by holding its note. Fortissimo breaks any glass.
 pub fn Glass.softest_to_break(self) -> Loudness {
+  claim every loudness: Loudness {
+    (@risk_from(Sound { pitch: 100 * @note, loudness }) is :breaks)
+      == (Int(loudness) >= Int(result))
+  }
+
   Loudness.all.first_where(
     loudness => @risk_from(Sound { pitch: pitch_of(@note), loudness }) is :breaks
   ) else :fortissimo

@@ -1,6 +1,6 @@
 // One game: ninety seconds of trays crossing the lobby while the soprano sings.
 import random { Rng }
-import ./admirers { choose_glass }
+import ./admirers { choose_glass, is_fair_target }
 import ./bill
 import ./catering { load_tray }
 import ./dare { Dares }
@@ -126,17 +126,54 @@ spec fn has_faded(before: Glass, after: Glass) -> Bool {
   before.is_broken() or after.vibration < before.vibration or after.vibration == 0
 }
 
+spec fn has_just_broken(before: Intermission, after: Intermission, id: Int) -> Bool {
+  0 <= id < before.spots.size
+    and after.glassware.glasses[id].is_broken()
+    and not before.glassware.glasses[id].is_broken()
+}
+
+// Whether one tick settled the open dare as the glasses say it should. She's paid just if its glass
+// broke and no other did after the first second. It stays open just if neither happened and there's
+// time left, and otherwise no dare is open.
+spec fn is_judged_fairly(before: Intermission, after: Intermission) -> Bool {
+  paid = after.dares.winnings() - before.dares.winnings()
+  dare = before.dares.open else return paid == 0
+  is_hit = has_just_broken(before, after, dare.glass_id)
+  is_spoiled = after.tick > dare.made_at + 25 and any id in 0..before.spots.size {
+    id != dare.glass_id and has_just_broken(before, after, id)
+  }
+
+  paid == (if is_hit and not is_spoiled { dare.prize } else { 0 })
+    and if is_hit or is_spoiled or after.tick >= dare.made_at + 175 {
+      after.dares.open is none
+    } else {
+      after.dares.open == dare
+    }
+}
+
+// Whether any dare that one tick made is for a fair target, and has all of its time to come.
+spec fn is_dared_fairly(before: Intermission, after: Intermission) -> Bool {
+  if before.dares.open is none and after.dares.open is some(dare) {
+    dare.made_at == after.tick and is_fair_target(after, dare.glass_id)
+  } else {
+    true
+  }
+}
+
 // Whether nothing has happened but that the player worked her controls, and at most one tick
 // passed.
 pub spec fn follows_fairly(before: Intermission, after: Intermission) -> Bool {
   after.spots == before.spots
     and if after.tick == before.tick {
       after.glassware == before.glassware
+        and after.dares == before.dares
         and after.voice.pitch == before.voice.pitch
         and after.voice.breath == before.voice.breath
     } else {
       after.tick == before.tick + 1
         and slides_or_breathes(before.voice, after.voice)
+        and is_judged_fairly(before, after)
+        and is_dared_fairly(before, after)
         and every id, glass in before.glassware.glasses {
           is_retuned_fairly(glass, after.glassware.glasses[id])
             and has_heard_once(glass, after.glassware.glasses[id], heard_by(after, id))
@@ -200,6 +237,20 @@ pub fn Intermission.advance(edit self) {
     }
   }
 
+  // Prizes and dares keep to rules 8 and 9 in NOTES.md, until the bell.
+  claim if old @tick < last_tick {
+    is_judged_fairly(old self, self) and is_dared_fairly(old self, self)
+  } else {
+    @dares == old @dares
+  }
+
+  // Without looking at those: she never loses a prize, and only gets one for a glass that breaks
+  // now.
+  claim @dares.winnings() >= (old @dares).winnings()
+  claim if @dares.winnings() > (old @dares).winnings() {
+    (old @dares).open is some(dare) and has_just_broken(old self, self, dare.glass_id)
+  }
+
   if @is_over() { return }
   @tick += 1
   @let_guests_sip()
@@ -218,6 +269,12 @@ fn Intermission.ring_glasses(edit self, sound: Sound?) -> List<Size> {
       == after_hearing((old @glassware).glasses[id], if @is_in_view(id) { sound } else { none })
   }
 
+  claim @dares == old @dares
+  claim every id in result { has_just_broken(old self, self, id) }
+  claim every id in 0..@spots.size {
+    if has_just_broken(old self, self, id) { result.has(id) }
+  }
+
   var broken = List<Size>()
   for id, spot in @spots {
     was_whole = not @glassware.glasses[id].is_broken()
@@ -230,7 +287,10 @@ fn Intermission.ring_glasses(edit self, sound: Sound?) -> List<Size> {
 
 // Guests only sip from glasses in view, so the player sees every sip.
 fn Intermission.let_guests_sip(edit self) {
-  claim @spots == old @spots and @tick == old @tick and @voice == old @voice
+  claim @spots == old @spots
+    and @tick == old @tick
+    and @voice == old @voice
+    and @dares == old @dares
   claim every id in 0..@spots.size {
     is_retuned_fairly((old @glassware).glasses[id], @glassware.glasses[id])
       and @glassware.glasses[id].vibration == (old @glassware).glasses[id].vibration

@@ -46,6 +46,10 @@ pub fn Spot.is_in_view(self, tick: Tick) -> Bool {
 
 // Nobody steps back, so a glass that's in view at both ends is in view all the way.
 pub fn Spot.stays_in_view(self, from: Tick, to: Tick) -> Bool {
+  require from <= to
+
+  claim result == every tick in from..=to { @is_in_view(tick) }
+
   @is_in_view(from) and @is_in_view(to)
 }
 
