@@ -31,7 +31,13 @@ that the sip will raise it to. The band only moves with the sip, so a drink that
 can break at once if it's raised to your note. A glass that's been drained is fair game.
 
 Admirers tip you for each empty glass, and up to five times as much for several in one breath. A
-spill costs you the glass, the drink and the cleaning. Taking home 450 crowns is a success.
+spill costs you the glass, the drink and the cleaning. Taking home 1000 crowns is a success.
+
+Every few seconds they also dare you to break one empty glass, which is marked `♥`, and nothing else.
+The line above the scale gives its note, the softest loudness that breaks it, and how many of your
+seven seconds are left. Any other glass that breaks after the first second loses the dare. The prize
+is 40 crowns on top of the tip, and each win raises the next by 20, up to 100. A loss costs nothing,
+but puts the next back to 40.
 
 ## What's proved
 
@@ -55,11 +61,18 @@ The numbers are those of the rules in NOTES.md. A tick is a 25th of a second.
    unless she spends breath.
 7. A glass can't break or be sipped while any of it is outside the lobby's 80 columns. No tick passes
    while the view is told that the terminal is behind. Telling it so is only tested.
+8. Her winnings rise by the open dare's prize in the tick when its glass breaks, unless another breaks
+   with it after the first 25 ticks. No other tick changes them. The dare closes exactly when its
+   glass breaks, another breaks after those 25 ticks, or its 175th tick ends, so it can't pay late
+   or twice. Adding the winnings to her purse and the bill is only tested.
+9. When a dare is made, its glass is whole and empty, and is in view then and in each of the next 175
+   ticks, which all fit by the bell. At some loudness, the band's rule says that its note breaks it
+   and no other whole glass in view.
 
 **The keys.** Whatever key or timer comes during play, at most one tick passes. If none does, the
-glasses, the bill, her pitch and her breath stay as they were. If one does, she slides or breathes
-once, and each glass in view hears her once. On the other screens the game stands still, until a new
-one is started from the bill.
+glasses, the bill, the dares, her pitch and her breath stay as they were. If one does, she slides or
+breathes once, each glass in view hears her once, and rules 8 and 9 hold. On the other screens the
+game stands still, until a new one is started from the bill.
 
 **The band.** A note's rating is the worst risk to any drink in view. If she's holding that note,
 the next tick bears it out: `─` adds vibration to none of those drinks, `~` breaks none, and `▓` adds
@@ -76,6 +89,8 @@ The proofs stop at the game's state. All that's drawn from it is tested, through
   kind's sips are followed from the arrow to the glass's new mark.
 - The bill's lines are tried for each kind of glass, empty and spilled, and its scrolling keys on
   bills of up to 40 items. A whole game's pages and totals are compared with the glasses that broke.
+- A dare's hearts are compared with the state in two whole games. Its line is followed tick by tick
+  through a countdown, and read after each way of ending. The bill is tried with dares won and lost.
 - The game waits on a terminal that's too small, and is shown whole on a large one. Through the real
   event loop, a slow or stalled terminal is sent the same screens as a quick one.
 
@@ -84,9 +99,12 @@ These are only tested too:
 - Which key works which control, and how long a breath lasts.
 - How much vibration a tick of her voice adds, and so how long a glass takes to break.
 - The prices, the tips and the streaks, and what's on the trays.
+- When a dare comes, which of the fair glasses it names, and how much it's for. A plain model checks
+  these after every tick of whole games.
+- That dares change nothing else. Six games that were recorded before them still give the same totals.
 - That a straw warns of every sip in a game. Only a single guest's countdown is proved.
 - In whole simulated games, a careful player can avoid every spill, and does far better than a
-  careless one.
+  careless one. On average she only makes a success if she goes for the dares.
 
 ## What's checked at run time
 
@@ -103,9 +121,11 @@ In src/, the rules know nothing about the screen:
 | glass | Ringing, fading, breaking and sipping |
 | bill, glassware | Prices and tips, and the glasses together with their bill |
 | lobby, catering, guest | Where things are, what's on each tray, and who sips when |
+| dare, admirers | When a dare is due, how it ends and what it pays, and which glass it names |
 | intermission, app | One game, and the scenes around it |
 | view, the `_view` files, paint | The keys and the drawing |
 | drawing | Whether the terminal has taken the last frame |
 | sweep, band | The proofs of rule 5 and of the band's promise, which the game doesn't run |
 | player.tests | The player that the screen's tests share |
+| dare_model.tests | A plain version of the dares, which follows each of the playtests |
 | playtest.tests | Whole games, which check the balance after a change to the numbers |
