@@ -1,12 +1,11 @@
 # Notes
 
 ## Open questions
-These are the readings that the game takes of the ticket on dares, for the owner to overrule.
+This is the reading that the game takes of the ticket on belting, for the owner to overrule.
 
-- **Why did she lose, if another glass breaks in a dare's very last tick?** Another glass, since it
-  broke before the time ran out. The alternative is to say that she was too late.
-- **Does the "Brava" under a won glass include the prize?** No. It shows the usual tip less the glass's
-  price, and the dare's line shows the prize. The alternative is to show all that her purse gained.
+- **How hard does a belt ring while she slides?** As hard as ff, though it still costs 6% a tick. The
+  ticket gives four times ff for a held note. If a slide had that too, sweeping past a still flute
+  would break it, against rule 5. The alternative is to make belts an exception to that rule.
 
 ## Rules that must always hold
 1. A glass breaks only when its stored vibration passes the limit that's marked on it.
@@ -20,6 +19,8 @@ These are the readings that the game takes of the ticket on dares, for the owner
    second, and I get it once.
 9. I'm only dared to break an empty glass that could be broken alone just then, and that stays in
    view until my time is up.
+10. A belt lasts 5 ticks at most, and I pay for each of them in breath.
+11. A game in which I never press `b` plays exactly as it did before there were belts.
 
 ## Other rules that a player would notice
 - Every empty glass is fair game, dared or not. A glass with any drink left in it counts as full.
@@ -29,7 +30,8 @@ These are the readings that the game takes of the ticket on dares, for the owner
   still takes up some vibration.
 - Every glass in view hears her equally, wherever it is in the lobby. One that's partly in a doorway
   is gray, and can't be rung or sipped.
-- A flute's limit is 50, a coupe's 70 and a goblet's 90. A coupe needs at least mf, and a goblet f.
+- A flute's limit is 50, a coupe's 70 and a goblet's 90. A coupe needs at least mf, and a goblet f,
+  unless she belts.
 - A sip raises a flute by a semitone and the others by a whole tone, never beyond her range. A glass
   holds up to three sips, and keeps its vibration through one.
 - A straw is in a glass for 1.6 seconds, and the sip comes at the next tick. There's no sip if the
@@ -59,9 +61,25 @@ These are the readings that the game takes of the ticket on dares, for the owner
 - The dare is the one that's farthest from her pitch, and on a tie the higher. It stands even if a
   later sip or arrival makes it harder.
 - She loses when time runs out, or when another glass breaks after the first 25 ticks, even in the
-  same tick as the dared one. Taking a breath doesn't matter.
+  same tick as the dared one. Taking a breath doesn't matter. If another glass breaks in the very
+  last tick, that's the reason given, and not that she was too late.
 - The streak doesn't multiply a prize, and a loss costs nothing. Each game starts its dares afresh.
 - The dare's line gives the glass's kind and note, the softest loudness that breaks it, the prize and
   the seconds left, rounded up. For 50 ticks after the end, it says what she won or why she lost.
+- The "Brava" under a won glass shows the usual tip less the glass's price, without the prize.
 - On the bill, a won glass has a `♥`, and its tip and the total of tips include the prize. A dare
   that's open when she asks for the bill counts as made and not won.
+
+### Belts
+- `b` starts a belt of 5 ticks, and starts her singing if she was breathing. It does nothing if she
+  has less than 30% of a full breath, is out of breath or is already belting, or on another screen.
+- Each tick costs 6% of a full breath, in place of the usual cost. Space ends a belt, and the ticks
+  that are left cost nothing.
+- A held note rings glasses four times as hard as ff, whatever is set, and reaches as far as ff does.
+  A tick in which her pitch moves rings them as ff does, even the one in which she reaches her aim.
+- Afterward she sings on at the loudness that's set, which ↑ and ↓ can change meanwhile.
+- A belt waits whenever the game does, and never carries into a new game.
+- While a belt has ticks left, the word by the breath meter is "belting!", and she and the band are
+  drawn as at ff. The loudness meter shows what's set.
+- A glass that a belt breaks counts as any other does. Belting has no part in which glass is dared,
+  or in the loudness that the dare's line gives.
