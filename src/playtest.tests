@@ -1,8 +1,10 @@
 // Whole games, played in several styles, to check that the game rewards what it's about.
+import random
 import ./bill { Item }
 import ./dare_model { Model }
 import ./intermission { Intermission }
 import ./pitch { Note }
+import ./player { Player, down, left, right, up }
 
 type Style =
   | careful  // goes for the nearest empty glass that's in a safe gap
@@ -131,4 +133,29 @@ fn mean_purse(style: Style) -> Int {
 
 test "on average it takes a player who goes for the dares to make a success" {
   expect mean_purse(:careful) < 1000 and mean_purse(:daring) >= 1000
+}
+
+// Presses keys at random, and sums up every tick's breath, pitch, vibration and purse.
+fn mash_keys(seed: Int) -> [Int; 4] {
+  keys: [Str; 10] = [" ", "z", "x", left, right, up, up, down, "a", "B"]
+  var player = Player.new(), rng = random.new(u64(seed)), sums = [0; 4]
+  player.app.game = Intermission.new(u64(seed))
+  while player.app.scene is :playing {
+    if rng.below(8) == 0 { player.press(keys[rng.below(keys.size)]) }
+    player.app.advance()
+    game = player.app.game
+    sums[0] += game.voice.breath
+    sums[1] += game.voice.pitch
+    sums[2] += game.glassware.glasses.sum(glass => Int(glass.vibration))
+    sums[3] += game.purse()
+  }
+
+  sums
+}
+
+// These were recorded before there were belts, which mustn't change a game without `b`.
+test mash_keys {
+  1 => [1798801, 3930150, 62115676, -359010]
+  2 => [1860714, 2200550, 21480394, -19725]
+  3 => [1795365, 2038250, 52391350, -122621]
 }
