@@ -4,7 +4,7 @@ fn Intermission.wait(edit self, ticks: Int) {
   for _ in 0..ticks { @advance() }
 }
 
-fn Intermission.belt(edit self, note: Note) {
+fn Intermission.hold_loudly(edit self, note: Note) {
   @voice.steer(i8(note - @voice.aim))
   @voice.swell()
   @voice.start_or_stop()
@@ -17,7 +17,7 @@ test "a seed decides the trays" {
 
 test "a held note shatters a glass that's in view, and nothing that's still to come" (seed: u64) {
   var game = Intermission.new(seed)
-  game.belt(game.glassware.glasses[0].note)
+  game.hold_loudly(game.glassware.glasses[0].note)
   for _ in 0..75 {
     game.voice.steer(i8(game.glassware.glasses[0].note - game.voice.aim))  // It may be sipped.
     game.advance()
@@ -30,7 +30,7 @@ test "a held note shatters a glass that's in view, and nothing that's still to c
 test "taking a breath ends the streak" {
   var game = Intermission.new(1)
   target = game.glassware.glasses.first_where(glass => glass.is_empty()) else panic("no target")
-  game.belt(target.note)
+  game.hold_loudly(target.note)
   game.wait(75)
   expect game.glassware.streak == 1
   game.voice.start_or_stop()
@@ -54,7 +54,7 @@ test "every glass comes into view, silence breaks none, and the bell rings at 90
 test "nothing happens after the bell" {
   var game = Intermission.new(1)
   game.wait(last_tick)
-  game.belt(12)
+  game.hold_loudly(12)
   game.wait(100)
   expect game.voice.breath == 1000 and game.tick == last_tick
 }
@@ -62,7 +62,7 @@ test "nothing happens after the bell" {
 test "while she keeps to notes that aren't shown as dangerous, nothing spills" (seed: u64) {
   var game = Intermission.new(seed), rng = random.new(seed)
   game.wait(rng.below(last_tick))
-  game.belt(rng.between(0, 24))
+  game.hold_loudly(rng.between(0, 24))
   for _ in 0..100 {
     spills = game.glassware.bill.count(item => item.is_spill)
 
