@@ -7,6 +7,7 @@ import ./voice { Loudness, Sound }
 // Vibration is stored in hundredths of the marks that a limit is given in.
 pub const mark = 100
 const fade_percent = 3
+const belt_factor = 4
 
 // A sip raises a glass by `sip_step` semitones.
 pub table Kind | limit: Marks | sip_step: Note {
@@ -17,7 +18,9 @@ pub table Kind | limit: Marks | sip_step: Note {
 
 pub type Marks = Int where 0 <= it <= 100
 pub type Sips = Int where 0 <= it <= 3
-type Vibration = Int where 0 <= it <= 100 * mark
+
+// The tick that breaks a glass can take it well past its limit.
+type Vibration = Int where 0 <= it <= 120 * mark
 
 pub type Glass {
   pub readonly kind: Kind,
@@ -71,10 +74,11 @@ table resonance(cents: Int) -> Int {
 fn Glass.cents_from(self, pitch: Pitch) -> Int { (pitch - pitch_of(@note)).abs() }
 
 fn Glass.drive(self, sound: Sound) -> Vibration {
-  power(sound.loudness) * resonance(@cents_from(sound.pitch)) / 100
+  factor = if sound.is_belted { belt_factor } else { 1 }
+  factor * power(sound.loudness) * resonance(@cents_from(sound.pitch)) / 100
 }
 
-// The most that one tick adds to a glass when she's this many cents above or below its note.
+// The most that one tick of a slide adds to a glass when she's this many cents off its note.
 pub spec fn loudest_drive(cents: Int) -> Int { power(:fortissimo) * resonance(cents.abs()) / 100 }
 
 fn fade(vibration: Vibration) -> Vibration { (vibration * fade_percent).ceil_div(100) }

@@ -63,3 +63,30 @@ test "each sip raises the note, until the glass is empty" {
 
   expect glass.is_empty()
 }
+
+// Returns a still glass's vibration after one tick of a belted note.
+fn belted_vibration(semitones_off: Int) -> Int {
+  var glass = Glass.new(:flute, 12, 0)
+  glass.hear(Sound { pitch: pitch_of(12 + semitones_off), loudness: :fortissimo, is_belted: true })
+  glass.vibration
+}
+
+expect [-2, -1, 0, 1, 2].map(off => belted_vibration(off)) == [0, 1122, 4 * 510, 1122, 0]
+
+test "a belt can break a goblet that's already at its limit" {
+  var glass = Glass { kind: :goblet, note: 0, sips_left: 0, vibration: 9000 }
+  glass.hear(Sound { pitch: 0, loudness: :fortissimo, is_belted: true })
+  expect glass.reading() == 108
+}
+
+test "a belt at any point of a sweep takes no still glass even halfway to its limit" {
+  var glass = Glass.new(each(Kind.all), 18, 0), voice = Voice.new()
+  voice.steer(12)
+  voice.start_or_stop()
+  belt_at = each(0..20)
+  for tick in 0..24 {
+    if tick == belt_at { voice.belt() }
+    glass.hear(voice.tick() else panic("she has the breath for a sweep"))
+    expect glass.reading() < glass.kind.limit / 2
+  }
+}

@@ -7,8 +7,11 @@ pub const full_breath = 1000
 const breath_per_inhale = 18
 const breath_to_recover = full_breath * 2 / 3  // She needs this much to sing again after a gasp.
 const slide_speed = 50                         // in cents
+const belt_ticks = 5
+const belt_breath_cost = 60
 
 pub type Breath = Int where 0 <= it <= full_breath
+pub type BeltTicks = Int where 0 <= it <= belt_ticks
 
 pub table Loudness | mark: Str | breath_cost: u8 {
   piano            | "p"       | 3
@@ -17,7 +20,8 @@ pub table Loudness | mark: Str | breath_cost: u8 {
   fortissimo       | "ff"      | 9
 }
 
-pub data Sound { pitch: Pitch, loudness: Loudness }
+// A belted sound is a note that she holds in a belt.
+pub data Sound { pitch: Pitch, loudness: Loudness, is_belted: Bool = false }
 
 // She gasps when she has sung herself out of breath, and can't sing until she has recovered.
 pub type Activity = singing | breathing | gasping
@@ -28,6 +32,7 @@ pub type Voice {
   pub readonly loudness: Loudness = :forte,
   pub readonly breath: Breath = full_breath,
   pub readonly activity: Activity = :breathing,
+  pub readonly belt_ticks_left: BeltTicks = 0,
 }
   // She's on a note or halfway between two, so every step of a slide is a full one.
   claim @pitch % 50 == 0
@@ -49,11 +54,26 @@ pub fn Voice.soften(edit self) {
 }
 
 pub fn Voice.start_or_stop(edit self) {
+  @belt_ticks_left = 0
   @activity = match @activity {
     :singing => :breathing
     :breathing => :singing
     :gasping => :gasping
   }
+}
+
+pub fn Voice.is_belting(self) -> Bool { @belt_ticks_left > 0 }
+
+// Starts a belt, if she has the breath for all of it.
+pub fn Voice.belt(edit self) {
+  if @is_belting() or @activity is :gasping or @breath < belt_ticks * belt_breath_cost { return }
+  @activity = :singing
+  @belt_ticks_left = belt_ticks
+}
+
+// A belt overrides the loudness that's set.
+pub fn Voice.sung_loudness(self) -> Loudness {
+  if @is_belting() { :fortissimo } else { @loudness }
 }
 
 // In one tick she either spends breath and slides by at most half a semitone, or keeps her pitch in
@@ -79,16 +99,23 @@ pub fn Voice.tick(edit self) -> Sound? {
     sound.pitch == @pitch and sound.loudness == @loudness and @breath < old @breath
   }
 
-  if @activity is :singing and @breath < @loudness.breath_cost { @activity = :gasping }
+  cost: Breath = if @is_belting() { belt_breath_cost } else { @loudness.breath_cost }
+  if @activity is :singing and @breath < cost { @activity = :gasping }
   if @activity is not :singing {
     @breath = min(@breath + breath_per_inhale, full_breath)
     if @activity is :gasping and @breath >= breath_to_recover { @activity = :breathing }
     return none
   }
 
-  @breath -= @loudness.breath_cost
-  @pitch += (pitch_of(@aim) - @pitch).clamp(-slide_speed, slide_speed)
-  Sound { pitch: @pitch, loudness: @loudness }
+  slide = (pitch_of(@aim) - @pitch).clamp(-slide_speed, slide_speed)
+  @breath -= cost
+  @pitch += slide
+
+  // A slide isn't belted, or a sweep could break a still glass.
+  is_belted = @is_belting() and slide == 0
+  sound = Sound { pitch: @pitch, loudness: @sung_loudness(), is_belted }
+  if @is_belting() { @belt_ticks_left -= 1 }
+  sound
 }
 
 pub spec fn after_tick(voice: Voice) -> Voice {

@@ -41,3 +41,42 @@ test "after she runs out of breath, she can't sing until she has recovered" {
 
   expect silent_ticks == 37
 }
+
+test "a belt is five ticks at 6% each, whatever is set, and then she sings on as set" {
+  loudness = each(Loudness.all)
+  var voice = Voice { loudness, activity: each(Activity.breathing, :singing) }
+  voice.belt()
+  for breath in [940, 880, 820, 760, 700] {
+    expect voice.tick() == Sound { pitch: 1200, loudness: :fortissimo, is_belted: true }
+    expect voice.breath == breath
+  }
+
+  expect voice.tick() == Sound { pitch: 1200, loudness }
+  expect voice.breath == 700 - Int(loudness.breath_cost)
+}
+
+test "in a belt she slides at ff and at the usual speed, and pays as much as for a held note" {
+  var voice = Voice { loudness: :piano }
+  voice.steer(1)
+  voice.belt()
+  for (pitch, is_belted) in [(1250, false), (1300, false), (1300, true)] {
+    expect voice.tick() == Sound { pitch, loudness: :fortissimo, is_belted }
+  }
+
+  expect voice.breath == 820
+}
+
+test "with exactly 30% of her breath she belts for five ticks, and is out of breath in the sixth" {
+  var voice = Voice { breath: 300, activity: each(Activity.breathing, :singing) }
+  voice.belt()
+  for _ in 0..5 { expect voice.tick()?.is_belted == true }
+  expect voice.breath == 0 and voice.activity is :singing
+  expect voice.tick() is none and voice.activity is :gasping
+}
+
+test "she can't belt with 29.9% of her breath, or when she's out of breath with half of it back" {
+  (breath, activity) = each((299, Activity.breathing), (299, :singing), (500, :gasping))
+  var voice = Voice { breath, activity }
+  voice.belt()
+  expect voice == Voice { breath, activity }
+}
