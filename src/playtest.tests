@@ -10,6 +10,7 @@ type Style =
   | careful  // goes for the nearest empty glass that's in a safe gap
   | daring   // is careful, but goes for a dared glass first, and as softly as it allows
   | greedy   // goes for the nearest empty glass, whatever is beside it
+  | brassy   // is greedy, and belts whenever she can
   | siren    // wails up and down the scale without looking
 
 // A person takes about this long to react.
@@ -17,7 +18,7 @@ const ticks_per_decision = 10
 
 fn nearest_target(game: Intermission, style: Style) -> Note? {
   targets = game.whole_glasses_in_view().filter(glass => {
-    glass.is_empty() and (style is :greedy or game.risk_at(glass.note) is not :breaks)
+    glass.is_empty() and (style is :greedy | :brassy or game.risk_at(glass.note) is not :breaks)
   })
 
   targets.map(glass => glass.note).min_by(note => (note - game.voice.aim).abs())
@@ -34,7 +35,7 @@ fn take_up_dare(edit game: Intermission) -> Note? {
 
 fn decide(edit game: Intermission, style: Style) {
   target: Note? = match style {
-    :careful | :greedy => nearest_target(game, style)
+    :careful | :greedy | :brassy => nearest_target(game, style)
     :daring => take_up_dare(edit game)
     :siren => (game.tick / ticks_per_decision % 48 - 24).abs()
   }
@@ -43,6 +44,7 @@ fn decide(edit game: Intermission, style: Style) {
   is_singing = game.voice.activity is :singing
   wants_to_sing = target is not none and game.voice.breath > if is_singing { 100 } else { 900 }
   if wants_to_sing != is_singing { game.voice.start_or_stop() }
+  if style is :brassy and wants_to_sing { game.voice.belt() }
 }
 
 fn play(seed: Int, style: Style) -> List<Item> { play_game(u64(seed), style).glassware.bill }

@@ -117,6 +117,7 @@ fn steer(edit voice: Voice) {
   if ui.is_pressed(:char('x')) or ui.is_pressed(:right, mods: :shift) { voice.steer(swoop) }
   if ui.is_pressed(:up) { voice.swell() }
   if ui.is_pressed(:down) { voice.soften() }
+  if ui.is_pressed(:char('b')) { voice.belt() }
   if ui.is_pressed(:char(' ')) { voice.start_or_stop() }
 }
 
