@@ -196,3 +196,37 @@ test "whatever keys are pressed, her breath follows a plain model" (steps: [Step
     expect (voice.activity is :gasping) == lungs.is_winded
   }
 }
+
+fn Player.band_at_c5(edit self) -> Char { @picture().cell(40, 17).symbol }
+
+test "in a belt she and the band are drawn as at ff, and the meter shows what's set" {
+  var player = Player.with_one_glass(Glass.new(:goblet, c5 + 1, 3))
+  player.press("{down}{down}")
+  expect player.band_at_c5() == '~'
+  player.press("b")
+  expect player.screen().contains("[p]")
+  player.press(up)
+  for _ in 0..5 {
+    expect player.band_at_c5() == '▓' and player.screen().contains("♪ ♪ ♪ ♪ (>O<) ♪ ♪ ♪ ♪")
+    expect player.screen().contains(" belting! ") and player.screen().contains("[mf]")
+    player.wait_ticks(1)
+  }
+
+  expect player.band_at_c5() == '~' and player.screen().contains(" singing ")
+  player.wait_ticks(1)
+  expect player.breath() == 696
+}
+
+test "the line of keys and the opening screen mention b, and fit 80 by 24" {
+  var player = Player { app: App.new(1), session: ui.Session.new((80, 24)) }
+  lines = player.screen().lines().map(line => line.words().list().join(" "))
+  expect lines[21..] == [
+    "b Belt a held note at four times ff, for 30% of a breath.",
+    "p Pause, and read this again.",
+    "Enter begin q quit",
+  ]
+
+  player.press("\r")
+  expect player.screen().lines()[23].trim_end()
+    == " ←→ slide  z x swoop  ↑↓ loudness  Space sing/breathe  b belt  p pause  q bill"
+}

@@ -109,7 +109,7 @@ pub fn Intermission.risk_at(self, note: Note) -> Risk {
   claim every id in 0..@spots.size { Int(threat(self, id, note)) <= Int(result) }
   claim result is :still or any id in 0..@spots.size { threat(self, id, note) == result }
 
-  sound = Sound { pitch: pitch_of(note), loudness: @voice.loudness }
+  sound = Sound { pitch: pitch_of(note), loudness: @voice.sung_loudness() }
   full_glasses = @whole_glasses_in_view().filter(glass => not glass.is_empty())
   full_glasses.map(glass => glass.risk_from(sound)).max_by(risk => Int(risk)) else :still
 }

@@ -29,7 +29,7 @@ pub fn draw_program(edit frame: Frame) {
   }
 }
 
-const legend: [(Str, Style, Str); 15] = [
+const legend: [(Str, Style, Str); 16] = [
   ("   Y", paint.crystal, "An empty glass. Hold its note to shatter it for a tip."),
   ("   ▼", paint.danger, "A full glass. Slide past quickly, or pay for the spill."),
   ("   ▼··»", paint.danger, "A guest is about to sip, which raises the glass's note."),
@@ -44,5 +44,6 @@ const legend: [(Str, Style, Str); 15] = [
   ("  z x", paint.plain, "Swoop four semitones, to clear a note in one go."),
   ("  ↑ ↓", paint.plain, "Louder is quicker, but takes more breath and shakes"),
   ("", paint.plain, "the neighbors. Goblets need at least f."),
+  ("   b", paint.plain, "Belt a held note at four times ff, for 30% of a breath."),
   ("   p", paint.plain, "Pause, and read this again."),
 ]

@@ -126,22 +126,23 @@ fn draw_soprano(edit frame: Frame, voice: Voice) {
     edit frame,
     center,
     soprano_row + 1,
-    face(voice.activity, voice.loudness),
+    face(voice.activity, voice.sung_loudness()),
     paint.skin,
   )
   put_centered(edit frame, center, soprano_row + 2, "▟█████▙", paint.gown)
   if voice.activity is not :singing { return }
 
-  for wave in 0..=Int(voice.loudness) {
+  for wave in 0..=Int(voice.sung_loudness()) {
     frame.put(center - 4 - 2 * wave, soprano_row + 1, "♪", paint.gold)
     frame.put(center + 4 + 2 * wave, soprano_row + 1, "♪", paint.gold)
   }
 }
 
-table status(activity: Activity) -> Str {
-  :singing   => "singing"
-  :breathing => "breathing"
-  :gasping   => "out of breath!"
+table status(activity: Activity, is_belting: Bool) -> Str {
+  :singing   | true  => "belting!"
+  :singing   | false => "singing"
+  :breathing | _     => "breathing"
+  :gasping   | _     => "out of breath!"
 }
 
 fn draw_meters(edit frame: Frame, voice: Voice) {
@@ -151,7 +152,7 @@ fn draw_meters(edit frame: Frame, voice: Voice) {
   frame.put(1, meters_row, "Breath ", paint.plain)
   frame.append("■".repeat(filled), style)
   frame.append("·".repeat(breath_cells - filled), paint.faint)
-  frame.append(" {status(voice.activity)}", style)
+  frame.append(" {status(voice.activity, voice.is_belting())}", style)
 
   frame.put(56, meters_row, "Loudness ", paint.plain)
   for loudness in Loudness.all {

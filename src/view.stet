@@ -72,14 +72,19 @@ fn play(edit app: App, is_terminal_behind: Bool) {
     draw_lobby(edit stage, app.game)
     draw_dare(edit stage, app.game)
     draw_scale(edit stage, app.game)
-    draw_keys(edit stage, [
-      ("←→", "slide"),
-      ("z x", "swoop"),
-      ("↑↓", "loudness"),
-      ("Space", "sing/breathe"),
-      ("p", "pause"),
-      ("q", "bill"),
-    ])
+    draw_keys(
+      edit stage,
+      [
+        ("←→", "slide"),
+        ("z x", "swoop"),
+        ("↑↓", "loudness"),
+        ("Space", "sing/breathe"),
+        ("b", "belt"),
+        ("p", "pause"),
+        ("q", "bill"),
+      ],
+      gap: 2,
+    )
   })
 
   steer(edit app.game.voice)
@@ -150,10 +155,10 @@ fn draw_header(edit stage: Frame, game: Intermission) {
   stage.put(stage_columns - 1 - purse.size, 0, purse, paint.bold(purse_style))
 }
 
-fn draw_keys(edit stage: Frame, keys: [(Str, Str)]) {
+fn draw_keys(edit stage: Frame, keys: [(Str, Str)], gap: Size = 3) {
   stage.put(0, stage_rows - 1, " ", paint.plain)
   for (key, action) in keys {
     stage.append(key, paint.bold(paint.plain))
-    stage.append(" {action}   ", paint.faint)
+    stage.append(" {action}{" ".repeat(gap)}", paint.faint)
   }
 }
