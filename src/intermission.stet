@@ -9,7 +9,7 @@ import ./glassware { Glassware }
 import ./guest { Guest }
 import ./lobby { Lane, Spot, Tick, last_tick }
 import ./pitch { Note, pitch_of }
-import ./voice { Sound, Voice, after_tick, slides_or_breathes, sound_of }
+import ./voice { Loudness, Sound, Voice, after_tick, belts_fairly, slides_or_breathes, sound_of }
 
 // Distances along a lane, in columns.
 const glass_spacing = 11
@@ -100,7 +100,13 @@ pub spec fn is_drink_in_view(game: Intermission, id: Size) -> Bool {
 }
 
 spec fn threat(game: Intermission, id: Size, note: Note) -> Risk {
-  sound = Sound { pitch: 100 * note, loudness: game.voice.loudness }
+  loudness: Loudness = if game.voice.belt_ticks_left > 0 {
+    :fortissimo
+  } else {
+    game.voice.loudness
+  }
+
+  sound = Sound { pitch: 100 * note, loudness }
   if is_drink_in_view(game, id) { game.glassware.glasses[id].risk_from(sound) } else { :still }
 }
 
@@ -114,8 +120,8 @@ pub fn Intermission.risk_at(self, note: Note) -> Risk {
   full_glasses.map(glass => glass.risk_from(sound)).max_by(risk => Int(risk)) else :still
 }
 
-pub spec fn heard_by(game: Intermission, id: Size) -> Sound? {
-  if game.is_in_view(id) { sound_of(game.voice) } else { none }
+pub spec fn heard_by(before: Intermission, after: Intermission, id: Size) -> Sound? {
+  if after.is_in_view(id) { sound_of(before.voice, after.voice) } else { none }
 }
 
 spec fn is_left_alone(glass: Glass, voice: Voice) -> Bool {
@@ -164,6 +170,7 @@ spec fn is_dared_fairly(before: Intermission, after: Intermission) -> Bool {
 // passed.
 pub spec fn follows_fairly(before: Intermission, after: Intermission) -> Bool {
   after.spots == before.spots
+    and belts_fairly(before.voice, after.voice, after.tick - before.tick)
     and if after.tick == before.tick {
       after.glassware == before.glassware
         and after.dares == before.dares
@@ -176,7 +183,7 @@ pub spec fn follows_fairly(before: Intermission, after: Intermission) -> Bool {
         and is_dared_fairly(before, after)
         and every id, glass in before.glassware.glasses {
           is_retuned_fairly(glass, after.glassware.glasses[id])
-            and has_heard_once(glass, after.glassware.glasses[id], heard_by(after, id))
+            and has_heard_once(glass, after.glassware.glasses[id], heard_by(before, after, id))
         }
     }
 }
@@ -187,7 +194,9 @@ pub fn Intermission.advance(edit self) {
 
   // Her voice gets one tick and nothing else, so it never jumps.
   claim if old @tick < last_tick {
-    @voice == after_tick(old @voice) and slides_or_breathes(old @voice, @voice)
+    @voice == after_tick(old @voice)
+      and slides_or_breathes(old @voice, @voice)
+      and belts_fairly(old @voice, @voice, 1)
   } else {
     @voice == old @voice
   }
@@ -207,7 +216,11 @@ pub fn Intermission.advance(edit self) {
   // Each glass hears exactly one tick of her voice if it's in view, and of silence if it isn't.
   claim every id in 0..@spots.size {
     if old @tick < last_tick {
-      has_heard_once((old @glassware).glasses[id], @glassware.glasses[id], heard_by(self, id))
+      has_heard_once(
+        (old @glassware).glasses[id],
+        @glassware.glasses[id],
+        heard_by(old self, self, id),
+      )
     }
   }
 

@@ -12,7 +12,7 @@ pub table Direction | sign: Int {
 }
 
 // All that can happen in a game: the player works a control, or a tick passes.
-pub type Move = steer(i8) | swell | soften | start_or_stop | tick
+pub type Move = steer(i8) | swell | soften | start_or_stop | belt | tick
 
 fn is_heading(voice: Voice, direction: Direction) -> Bool {
   match direction {
@@ -43,6 +43,7 @@ pub fn sweep(edit game: Intermission, direction: Direction, moves: [Move]) {
       :swell => game.voice.swell()
       :soften => game.voice.soften()
       :start_or_stop => game.voice.start_or_stop()
+      :belt => game.voice.belt()
       :tick if game.voice.activity is :singing and not is_heading(game.voice, direction) => return
       :tick => sweep_one_tick(edit game, direction)
     }
@@ -101,7 +102,7 @@ fn sweep_one_tick(edit game: Intermission, direction: Direction) {
       game.glassware.glasses[id],
       before.voice.pitch,
       game.voice.pitch,
-      heard_by(game, id),
+      heard_by(before, game, id),
       direction,
     )
   }
@@ -119,7 +120,7 @@ proof fn tick_is_allowed_for(
   require is_retuned_fairly(before, after), has_heard_once(before, after, sound)
   require from % 50 == 0
   require to == from + 50 * direction.sign or (to == from and sound is none)
-  require if sound is some(sung) { sung.pitch == to }
+  require if sound is some(sung) { sung.pitch == to and not sung.is_belted }
 
   claim worst_case(after, to, direction) <= worst_case(before, from, direction)
 
@@ -147,7 +148,7 @@ proof fn hearing_is_allowed_for(
   require has_heard_once(before, after, sound)
   require from % 50 == 0
   require to == from + 50 * direction.sign or (to == from and sound is none)
-  require if sound is some(sung) { sung.pitch == to }
+  require if sound is some(sung) { sung.pitch == to and not sung.is_belted }
 
   claim after.vibration + drive_to_come(cents_past(after, to, direction))
     <= before.vibration + drive_to_come(cents_past(after, from, direction))

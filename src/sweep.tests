@@ -19,3 +19,9 @@ test "a fortissimo sweep of the whole scale rings every glass in view, right up 
     if before.is_in_view(id) and game.is_in_view(id) { expect glass.vibration > 0 }
   }
 }
+
+test "a sweep plays on through a belt" {
+  var game = Intermission.new(1)
+  sweep(edit game, :upward, [Move.steer(12), :belt] + ticks(30))
+  expect game.voice.pitch == 2400 and game.voice.breath == 1000 - 5 * 60 - 19 * 6
+}

@@ -23,6 +23,9 @@ pub fn show(edit app: App, is_terminal_behind: Bool) {
     :opening | :paused | :bill(_) => identical(app.game, old app.game)
   }
 
+  // Only `b` starts a belt.
+  claim before Voice.belt(_) { ui.is_pressed(:char('b')) returned true }
+
   // No time passes until the terminal has taken the last frame.
   claim if is_terminal_behind and old app.scene is :playing { app.game.tick == old app.game.tick }
 

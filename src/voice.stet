@@ -37,6 +37,12 @@ pub type Voice {
   // She's on a note or halfway between two, so every step of a slide is a full one.
   claim @pitch % 50 == 0
 
+  // In a belt she's singing, and has the breath for all of the ticks that are left.
+  claim if @belt_ticks_left > 0 { @activity is :singing and @breath >= 60 * @belt_ticks_left }
+
+  // Nothing else starts a belt, or makes one longer.
+  claim every method except [belt] { @belt_ticks_left <= old @belt_ticks_left }
+
   // Only time moves her pitch or her breath.
   claim every method except [tick] { @pitch == old @pitch and @breath == old @breath }
 
@@ -66,6 +72,12 @@ pub fn Voice.is_belting(self) -> Bool { @belt_ticks_left > 0 }
 
 // Starts a belt, if she has the breath for all of it.
 pub fn Voice.belt(edit self) {
+  claim if old @belt_ticks_left == 0 and old @activity is not :gasping and old @breath >= 300 {
+    self == Voice { ..old self, activity: :singing, belt_ticks_left: 5 }
+  } else {
+    self == old self
+  }
+
   if @is_belting() or @activity is :gasping or @breath < belt_ticks * belt_breath_cost { return }
   @activity = :singing
   @belt_ticks_left = belt_ticks
@@ -86,6 +98,21 @@ pub spec fn slides_or_breathes(before: Voice, after: Voice) -> Bool {
   }
 }
 
+// Whether her controls and then this many ticks, 0 or 1, kept to rule 10 in NOTES.md. A belt counts
+// down at 60 a tick unless she stops for breath, a new one has 5 ticks, and nothing else costs
+// more than ff.
+pub spec fn belts_fairly(before: Voice, after: Voice, ticks: Int) -> Bool {
+  paid = before.breath - after.breath
+  if before.belt_ticks_left > 0 {
+    (after.belt_ticks_left == before.belt_ticks_left - ticks and paid == 60 * ticks)
+      or (after.activity is :breathing and paid <= 0)
+  } else if after.belt_ticks_left > 0 {
+    after.belt_ticks_left == 5 - ticks and paid == 60 * ticks
+  } else {
+    paid <= 9 * ticks
+  }
+}
+
 // Lets one tick pass, and returns what she sang in it.
 pub fn Voice.tick(edit self) -> Sound? {
   // She slides by at most half a semitone, and she can't get past a note in silence.
@@ -95,8 +122,18 @@ pub fn Voice.tick(edit self) -> Sound? {
   // She's heard whenever she's singing and has the breath, and that always uses some of it.
   claim (result is not none)
     == (old @activity is :singing and old @breath >= old @loudness.breath_cost)
-  claim if result is some(sound) {
-    sound.pitch == @pitch and sound.loudness == @loudness and @breath < old @breath
+  claim if result is some(sound) { sound.pitch == @pitch and @breath < old @breath }
+
+  // Each tick of a belt is counted and paid for, and is belted just if she holds her note. Any
+  // other is sung and paid for at the loudness that's set.
+  claim if old @belt_ticks_left > 0 {
+    @belt_ticks_left == old @belt_ticks_left - 1
+      and @breath == old @breath - 60
+      and result == Sound { pitch: @pitch, loudness: :fortissimo, is_belted: @pitch == old @pitch }
+  } else if result is some(sound) {
+    sound.loudness == @loudness
+      and not sound.is_belted
+      and @breath == old @breath - @loudness.breath_cost
   }
 
   cost: Breath = if @is_belting() { belt_breath_cost } else { @loudness.breath_cost }
@@ -108,13 +145,13 @@ pub fn Voice.tick(edit self) -> Sound? {
   }
 
   slide = (pitch_of(@aim) - @pitch).clamp(-slide_speed, slide_speed)
-  @breath -= cost
   @pitch += slide
 
   // A slide isn't belted, or a sweep could break a still glass.
   is_belted = @is_belting() and slide == 0
   sound = Sound { pitch: @pitch, loudness: @sung_loudness(), is_belted }
   if @is_belting() { @belt_ticks_left -= 1 }
+  @breath -= cost
   sound
 }
 
@@ -124,11 +161,13 @@ pub spec fn after_tick(voice: Voice) -> Voice {
   later
 }
 
-// What she sang in the tick that has just passed.
-pub spec fn sound_of(voice: Voice) -> Sound? {
-  if voice.activity is :singing {
-    Sound { pitch: voice.pitch, loudness: voice.loudness }
-  } else {
+// What she sang in the tick between these two. It only counts as a belt if she paid for one.
+pub spec fn sound_of(before: Voice, after: Voice) -> Sound? {
+  if after.activity is not :singing {
     none
+  } else if before.breath - after.breath == 60 {
+    Sound { pitch: after.pitch, loudness: :fortissimo, is_belted: after.pitch == before.pitch }
+  } else {
+    Sound { pitch: after.pitch, loudness: after.loudness }
   }
 }
