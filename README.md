@@ -17,12 +17,18 @@ It needs a terminal of at least 80 by 24 that shows Unicode. It makes no sound a
 | ← → | Slides a semitone. If you hold it, she lingers there until the key repeats. |
 | z x, or Shift and ← → | Swoops four semitones |
 | ↑ ↓ | Sings louder or softer |
+| b | Belts for a fifth of a second, if she has 30% of her breath to spend on it |
 | p | Pauses, and shows the instructions |
 | q | Asks for the bill early, and then quits |
 
 Each glass is marked with its note, and with its vibration and limit, as in `42/70`. Hold its note
 and it wobbles wider and wider until it breaks. Louder is quicker, but it takes more breath and
 shakes the glasses a semitone away.
+
+A belt rings a held note four times as hard as ff, which is enough to break a still goblet. Get onto
+the note first: while she slides, a belt costs as much but only rings as ff does. Space cuts it
+short. The band is drawn as at ff once the belt has begun, so before you press `b`, look for drinks
+a semitone away.
 
 The scale at the bottom shows empty glasses as `Y` and full ones as `▼`. Its band shows where you
 can linger at your present loudness: `─` is safe, `~` rings a full glass but can't break it, and `▓`
@@ -54,8 +60,9 @@ The numbers are those of the rules in NOTES.md. A tick is a 25th of a second.
    has that glass's kind and note, is a spill exactly if the glass held a drink, and never changes.
    An empty glass earns more than it costs, and a spill earns nothing.
 5. A still glass survives for as long as she keeps sliding one way whenever she sings. That holds
-   from any point in a game, even if she changes loudness, stops for breath, or chases a glass
-   that's sipped on the way. It ends once she holds a note, even between two keys, or turns back.
+   from any point in a game, even if she changes loudness, belts, stops for breath, or chases a
+   glass that's sipped on the way. It ends once she holds a note, even between two keys, or turns
+   back.
 6. In each tick of the game, she either spends breath and moves at most half a semitone, or is
    silent, keeps her pitch and gets back at most a fiftieth of her breath. No glass gains vibration
    unless she spends breath.
@@ -68,16 +75,22 @@ The numbers are those of the rules in NOTES.md. A tick is a 25th of a second.
 9. When a dare is made, its glass is whole and empty, and is in view then and in each of the next 175
    ticks, which all fit by the bell. At some loudness, the band's rule says that its note breaks it
    and no other whole glass in view.
+10. A belt starts with 5 ticks, and nothing adds to them. Each tick uses one and costs exactly 6% of
+    a full breath, unless she has stopped for breath. She can start one just if she has 30%, and
+    isn't out of breath or belting. A glass only hears a belted note in a tick that she paid 6% for,
+    and in which her pitch didn't move.
+11. Only `b` starts a belt, and outside one she's heard at the loudness that's set, for its usual
+    cost. That the rest of the game plays as it did is only tested.
 
 **The keys.** Whatever key or timer comes during play, at most one tick passes. If none does, the
 glasses, the bill, the dares, her pitch and her breath stay as they were. If one does, she slides or
-breathes once, each glass in view hears her once, and rules 8 and 9 hold. On the other screens the
-game stands still, until a new one is started from the bill.
+breathes once, each glass in view hears her once, and rules 8 and 9 hold. Rule 10 holds either way.
+On the other screens the game stands still, until a new one is started from the bill.
 
-**The band.** A note's rating is the worst risk to any drink in view. If she's holding that note,
-the next tick bears it out: `─` adds vibration to none of those drinks, `~` breaks none, and `▓` adds
-to at least one. That leaves out a glass that's sipped, or passes a doorway, in that very tick, since
-the band changes then.
+**The band.** A note's rating is the worst risk to any drink in view, at ff if she's belting. If she's
+holding that note, the next tick bears it out: `─` adds vibration to none of those drinks, `~`
+breaks none, and `▓` adds to at least one. That leaves out a glass that's sipped, or passes a doorway,
+in that very tick, since the band changes then.
 
 ## What's only tested
 
@@ -91,17 +104,21 @@ The proofs stop at the game's state. All that's drawn from it is tested, through
   bills of up to 40 items. A whole game's pages and totals are compared with the glasses that broke.
 - A dare's hearts are compared with the state in two whole games. Its line is followed tick by tick
   through a countdown, and read after each way of ending. The bill is tried with dares won and lost.
+- A belt's word, band, singer and loudness meter are read in each of its ticks, and after it.
 - The game waits on a terminal that's too small, and is shown whole on a large one. Through the real
   event loop, a slow or stalled terminal is sent the same screens as a quick one.
 
 These are only tested too:
 
-- Which key works which control, and how long a breath lasts.
-- How much vibration a tick of her voice adds, and so how long a glass takes to break.
+- Which key works which control, and how long a breath lasts. A plain model follows her breath
+  through generated keys.
+- How much vibration a tick of her voice adds, belted or not, and so how long a glass takes to break.
 - The prices, the tips and the streaks, and what's on the trays.
 - When a dare comes, which of the fair glasses it names, and how much it's for. A plain model checks
   these after every tick of whole games.
 - That dares change nothing else. Six games that were recorded before them still give the same totals.
+- That belts change nothing else. Those six games, and three of random keys other than `b`, give the
+  totals that they did before there were belts.
 - That a straw warns of every sip in a game. Only a single guest's countdown is proved.
 - In whole simulated games, a careful player can avoid every spill, and does far better than a
   careless one. On average she only makes a success if she goes for the dares.
@@ -117,7 +134,7 @@ In src/, the rules know nothing about the screen:
 
 | Files | What they have |
 |-|-|
-| pitch, voice | Notes, and the soprano's slides, loudness and breath |
+| pitch, voice | Notes, and the soprano's slides, loudness, belts and breath |
 | glass | Ringing, fading, breaking and sipping |
 | bill, glassware | Prices and tips, and the glasses together with their bill |
 | lobby, catering, guest | Where things are, what's on each tray, and who sips when |
@@ -127,5 +144,6 @@ In src/, the rules know nothing about the screen:
 | drawing | Whether the terminal has taken the last frame |
 | sweep, band | The proofs of rule 5 and of the band's promise, which the game doesn't run |
 | player.tests | The player that the screen's tests share |
+| belt.tests | Belts played at the keyboard, and a plain version of her breath |
 | dare_model.tests | A plain version of the dares, which follows each of the playtests |
 | playtest.tests | Whole games, which check the balance after a change to the numbers |
