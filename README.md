@@ -66,19 +66,20 @@ The numbers are those of the rules in NOTES.md. A tick is a 25th of a second.
 6. In each tick of the game, she either spends breath and moves at most half a semitone, or is
    silent, keeps her pitch and gets back at most a fiftieth of her breath. No glass gains vibration
    unless she spends breath.
-7. A glass can't break or be sipped while any of it is outside the lobby's 80 columns. No tick passes
-   while the view is told that the terminal is behind. Telling it so is only tested.
+7. A glass can't break or be sipped while any of it is outside the lobby's 80 columns. The game waits
+   once it has noticed that the terminal is behind. Noticing is only tested, and takes until the
+   buffers on the way are full, so a glass can still break unseen early in a stall.
 8. Her winnings rise by the open dare's prize in the tick when its glass breaks, unless another breaks
    with it after the first 25 ticks. No other tick changes them. The dare closes exactly when its
    glass breaks, another breaks after those 25 ticks, or its 175th tick ends, so it can't pay late
    or twice. Adding the winnings to her purse and the bill is only tested.
 9. When a dare is made, its glass is whole and empty, and is in view then and in each of the next 175
-   ticks, which all fit by the bell. At some loudness, the band's rule says that its note breaks it
-   and no other whole glass in view.
+   ticks, which all fit by the bell. Just then, at some loudness, its note is `▓` for that glass and
+   for no other whole one in view. That she has the time and the breath to win isn't proved.
 10. A belt starts with 5 ticks, and nothing adds to them. Each tick uses one and costs exactly 6% of
-    a full breath, unless she has stopped for breath. She can start one just if she has 30%, and
-    isn't out of breath or belting. A glass only hears a belted note in a tick that she paid 6% for,
-    and in which her pitch didn't move.
+    a full breath, unless she has stopped for breath. She can start one exactly when she has at least
+    30%, and isn't out of breath or belting. A glass only hears a belted note in a tick that she paid
+    6% for, and in which her pitch didn't move.
 11. Only `b` starts a belt, and outside one she's heard at the loudness that's set, for its usual
     cost. That the rest of the game plays as it did is only tested.
 
@@ -87,10 +88,10 @@ glasses, the bill, the dares, her pitch and her breath stay as they were. If one
 breathes once, each glass in view hears her once, and rules 8 and 9 hold. Rule 10 holds either way.
 On the other screens the game stands still, until a new one is started from the bill.
 
-**The band.** A note's rating is the worst risk to any drink in view, at ff if she's belting. If she's
-holding that note, the next tick bears it out: `─` adds vibration to none of those drinks, `~`
-breaks none, and `▓` adds to at least one. That leaves out a glass that's sipped, or passes a doorway,
-in that very tick, since the band changes then.
+**The band.** A note's rating is the worst risk to any drink in view, at ff if she's belting. If she
+holds that note for the next tick, `─` adds vibration to none of those drinks, `~` breaks none, and
+`▓` adds to at least one. The band doesn't look ahead: it changes when she belts or changes loudness,
+and when a glass is sipped or passes a doorway. The old rating promises nothing for that tick.
 
 ## What's only tested
 
