@@ -161,3 +161,19 @@ test mash_keys {
   2 => [1860714, 2200550, 21480394, -19725]
   3 => [1795365, 2038250, 52391350, -122621]
 }
+
+// Sums up which glasses broke and when, in a way that doesn't depend on the bill's order.
+fn breakages(seed: Int, style: Style) -> (Int, Int, Int) {
+  items = play(seed, style)
+  (items.size, items.sum(item => item.tick), items.sum(item => item.glass_id * item.tick))
+}
+
+// These are recorded, from players who don't look at the dares or the tips. No change to those may
+// change what breaks, or when.
+test breakages {
+  0, :brassy   => (33, 36835, 1189590)
+  171, :brassy => (40, 45082, 1697543)
+  928, :brassy => (43, 45861, 1624783)
+  0, :siren    => (13, 11750, 366946)
+  171, :greedy => (44, 52070, 1885410)
+}
