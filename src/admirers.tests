@@ -1,6 +1,8 @@
 import ./glass { Glass, Kind }
-import ./lobby { Spot }
+import ./lobby { Lane, Spot }
+import ./pitch { name_of }
 
+const c4 = 0
 const e4 = 4
 const g4 = 7
 const g_sharp4 = 8
@@ -15,7 +17,7 @@ fn Intermission.wait_until(edit self, tick: Int) {
 
 // Puts a glass on a tray of its own, which will be in that column of the gallery at that tick.
 fn Intermission.place(edit self, glass: Glass, column: Int, tick: Int) {
-  _ = @add_tray(Spot { lane: :gallery, behind: lobby.Lane.gallery.columns_walked(tick) - column }, [
+  _ = @add_tray(Spot { lane: :gallery, behind: Lane.gallery.columns_walked(tick) - column }, [
     glass,
   ])
 }
@@ -110,4 +112,58 @@ test "a dare can be made at tick 2075 and won as the bell rings, but none at tic
   game.wait_until(2250)
   expect game.glassware.bill.map(item => item.tick) == [2250]
   expect game.dares.winnings() == if tick == 2075 { 40 } else { 0 }
+}
+
+// What she's dared to break at tick 125, as the dare's line gives it.
+fn terms_at_125(take game: Intermission) -> Text? {
+  var later = game
+  later.wait_until(125)
+  glass = later.glassware.glasses[(try later.dares.open).glass_id]
+  "{glass.kind.name} on {name_of(glass.note)}, at {glass.softest_to_break().mark}"
+}
+
+fn first_terms(seed: u64) -> Text? { terms_at_125(Intermission.new(seed)) }
+
+test first_terms {
+  0   => "coupe on F#4, at mf"
+  928 => "coupe on F5, at mf"
+  1   => "coupe on A5, at mf"
+}
+
+// Puts a glass on a tray of its own, which is first in view at that tick. The lane has to take a
+// step in it.
+fn Intermission.send_in(edit self, glass: Glass, lane: Lane, tick: Int) {
+  spot = Spot { lane, behind: lane.columns_walked(tick) - 2 }
+  expect spot.is_in_view(tick) and not spot.is_in_view(tick - 1)
+  _ = @add_tray(spot, [glass])
+}
+
+// Neither lane takes a step in tick 300 or 301, so the exact edge is tried with later dares.
+test "a glass that comes in by a dare's last tick stops it, and one that comes later doesn't" {
+  (due, lane, arrival, is_dared) = each(
+    (125, Lane.gallery, 298, false),
+    (125, Lane.foyer, 302, true),
+    (129, Lane.gallery, 304, false),
+    (128, Lane.gallery, 304, true),
+    (127, Lane.foyer, 302, false),
+    (126, Lane.foyer, 302, true),
+  )
+  var game = Intermission.without_trays(1)
+  game.wait_until(due - 1)
+  game.place(empty(:goblet, c4), 2, due)
+  game.send_in(empty(:flute, c4), lane, arrival)
+  game.advance()
+  expect dared_note(game) == if is_dared { c4 } else { none }
+}
+
+// A drink that's a semitone above the empty glass comes in at tick 140.
+fn terms_before_drink(empty_kind: Kind, full_kind: Kind) -> Text? {
+  var game = game_with([empty(empty_kind, c4)])
+  game.send_in(Glass.new(full_kind, c4 + 1, 3), :gallery, 140)
+  terms_at_125(game)
+}
+
+test terms_before_drink {
+  :flute, :goblet => "flute on C4, at p"
+  :goblet, :flute => none
 }
