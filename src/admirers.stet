@@ -7,18 +7,21 @@ import ./voice { Loudness, Sound }
 
 const least_distance = 4 * semitone
 
-// Whether holding this glass's note would break the other, which may be the same glass.
+// Whether holding this glass's note would break the other, which may be the same glass, now or in
+// the next 175 ticks. Both are judged at the notes that they have now.
 spec fn would_break(game: Intermission, id: Size, other: Size, loudness: Loudness) -> Bool {
   glass = game.glassware.glasses[other]
   sound = Sound { pitch: 100 * game.glassware.glasses[id].note, loudness }
-  game.is_in_view(other) and not glass.is_broken() and glass.risk_from(sound) is :breaks
+  not glass.is_broken()
+    and glass.risk_from(sound) is :breaks
+    and any tick in game.tick..=min(game.tick + 175, last_tick) { game.spots[other].is_in_view(tick) }
 }
 
 spec fn is_lone_victim(game: Intermission, id: Size, loudness: Loudness) -> Bool {
   every other in 0..game.spots.size { would_break(game, id, other, loudness) == (other == id) }
 }
 
-// Whether it's an empty glass that she could break alone now, and that stays in view for 175 ticks.
+// Whether it's an empty glass that stays in view for 175 ticks, and could be broken alone in them.
 pub spec fn is_fair_target(game: Intermission, id: Size) -> Bool {
   id < game.spots.size
     and game.tick + 175 <= last_tick
@@ -33,6 +36,12 @@ pub fn choose_glass(game: Intermission) -> Size? {
   require game.tick + dare_ticks <= last_tick
 
   claim if result is some(id) { is_fair_target(game, id) and suits(game, id) }
+
+  // Doing as she's told is no trap: the loudness that the dare's line gives breaks nothing else.
+  claim if result is some(id) {
+    is_lone_victim(game, id, game.glassware.glasses[id].softest_to_break())
+  }
+
   claim every other in 0..game.spots.size {
     if suits(game, other) {
       result is some(id) and distance_to(game, other) <= distance_to(game, id)

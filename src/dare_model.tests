@@ -23,17 +23,18 @@ table loudness_needed(kind: Kind, semitones: Int) -> Int? {
   _       | _ => none
 }
 
-fn is_in_view(game: Intermission, id: Int, tick: Int) -> Bool {
-  2 <= game.spots[id].column(tick) <= 77
+// Whether the glass is in view, now and in each of the next 175 ticks.
+fn sightings(game: Intermission, id: Int) -> List<Bool> {
+  List.filled_by(176, at => 2 <= game.spots[id].column(game.tick + at) <= 77)
 }
 
-// The glasses that she would break by holding this note.
+// The glasses that she would break by holding this note, now or in the next 175 ticks.
 fn victims(game: Intermission, note: Int, loudness: Int) -> List<Int> {
   var found = List<Int>()
   for id, glass in game.glassware.glasses {
-    if glass.is_broken() or not is_in_view(game, id, game.tick) { continue }
+    if glass.is_broken() { continue }
     needed = loudness_needed(glass.kind, (glass.note - note).abs()) else continue
-    if loudness >= needed { found.push(id) }
+    if loudness >= needed and sightings(game, id).has(true) { found.push(id) }
   }
 
   found
@@ -45,12 +46,8 @@ fn Model.choose(self, game: Intermission) -> Int? {
       for id, glass in game.glassware.glasses {
         if 100 * glass.note != game.voice.pitch + side * cents { continue }
         if glass.is_broken() or glass.sips_left > 0 or @dared.has(id) { continue }
-        if not [0, 1, 2, 3].any(loudness => victims(game, glass.note, loudness) == [id]) {
-          continue
-        }
-
-        if List.filled_by(176, at => is_in_view(game, id, game.tick + at)).has(false) { continue }
-        return id
+        if sightings(game, id).has(false) { continue }
+        if [0, 1, 2, 3].any(loudness => victims(game, glass.note, loudness) == [id]) { return id }
       }
     }
   }
