@@ -17,10 +17,10 @@ This is the reading that the game takes of the ticket on belting, for the owner 
 7. I'm never charged for a glass that I couldn't see.
 8. I get a prize exactly when I break the dared glass in time, with no other broken after its first
    second, and I get it once.
-9. I'm only dared to break an empty glass that could be broken alone just then, and that stays in
-   view until my time is up.
+9. I'm only dared to break an empty glass that stays in view until my time is up, and that could be
+   broken alone, counting every glass that will come in by then.
 10. A belt lasts 5 ticks at most, and I pay for each of them in breath.
-11. A game in which I never press `b` plays exactly as it did before there were belts.
+11. Belts change nothing else: a game in which I never belt plays as it would if there were none.
 
 ## Other rules that a player would notice
 - Every empty glass is fair game, dared or not. A glass with any drink left in it counts as full.
@@ -57,9 +57,10 @@ This is the reading that the game takes of the ticket on belting, for the owner 
   whenever the game does.
 - A glass suits if it's whole and empty, hasn't been dared before, is in view now and for all 175
   ticks, and is at least four semitones from her pitch, not her aim. At some loudness, its note also
-  has to break it and no other whole glass in view, judged as the band judges `▓`.
+  has to break it and no other whole glass that's in view now or in any of those ticks. Each is judged
+  at the note that it has now, as the band judges `▓`.
 - The dare is the one that's farthest from her pitch, and on a tie the higher. It stands even if a
-  later sip or arrival makes it harder.
+  later sip spoils it.
 - She loses when time runs out, or when another glass breaks after the first 25 ticks, even in the
   same tick as the dared one. Taking a breath doesn't matter. If another glass breaks in the very
   last tick, that's the reason given, and not that she was too late.

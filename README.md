@@ -74,8 +74,9 @@ The numbers are those of the rules in NOTES.md. A tick is a 25th of a second.
    glass breaks, another breaks after those 25 ticks, or its 175th tick ends, so it can't pay late
    or twice. Adding the winnings to her purse and the bill is only tested.
 9. When a dare is made, its glass is whole and empty, and is in view then and in each of the next 175
-   ticks, which all fit by the bell. Just then, at some loudness, its note is `▓` for that glass and
-   for no other whole one in view. That she has the time and the breath to win isn't proved.
+   ticks, which all fit by the bell. At the softest loudness that breaks it, its note is `▓` for no
+   other whole glass that's in view then or in any of those ticks, going by the notes that they have
+   then. That she has the time and the breath to win isn't proved, and a later sip may spoil it.
 10. A belt starts with 5 ticks, and nothing adds to them. Each tick uses one and costs exactly 6% of
     a full breath, unless she has stopped for breath. She can start one exactly when she has at least
     30%, and isn't out of breath or belting. A glass only hears a belted note in a tick that she paid

@@ -14,7 +14,9 @@ spec fn would_break(game: Intermission, id: Size, other: Size, loudness: Loudnes
   sound = Sound { pitch: 100 * game.glassware.glasses[id].note, loudness }
   not glass.is_broken()
     and glass.risk_from(sound) is :breaks
-    and any tick in game.tick..=min(game.tick + 175, last_tick) { game.spots[other].is_in_view(tick) }
+    and any tick in game.tick..=min(game.tick + 175, last_tick) {
+      game.spots[other].is_in_view(tick)
+    }
 }
 
 spec fn is_lone_victim(game: Intermission, id: Size, loudness: Loudness) -> Bool {
@@ -80,14 +82,18 @@ fn distance_to(game: Intermission, id: Size) -> Int {
   (pitch_of(game.glassware.glasses[id].note) - game.voice.pitch).abs()
 }
 
-// Whether holding a glass's note would break it, and no other whole glass in view.
+// Whether holding a glass's note would break it, and no other whole glass that's in view at
+// any time in a dare that's made now.
 fn breaks_alone(game: Intermission, id: Size, loudness: Loudness) -> Bool {
+  require game.tick + dare_ticks <= last_tick
+
   claim result == is_lone_victim(game, id, loudness)
 
   sound = Sound { pitch: pitch_of(game.glassware.glasses[id].note), loudness }
   for other, glass in game.glassware.glasses {
-    is_victim =
-      game.is_in_view(other) and not glass.is_broken() and glass.risk_from(sound) is :breaks
+    is_victim = not glass.is_broken()
+      and glass.risk_from(sound) is :breaks
+      and game.spots[other].is_ever_in_view(game.tick, game.tick + dare_ticks)
     if is_victim != (other == id) { return false }
   }
 

@@ -63,11 +63,18 @@ test "a glass isn't dared unless it's in view now, and still will be in the last
   expect dared_note(game) == note
 }
 
-test "a neighbor in a doorway doesn't stop a dare, and the dare stands once it has come in" {
+test "a neighbor in a doorway stops a dare if it's coming in, and not if it has gone out" {
+  (column, is_dared) = each((1, false), (77, false), (78, true))
   var game = game_with([empty(:goblet, g4)])
-  game.place(Glass.new(:flute, g4, 1), 1, 125)
-  game.wait_until(150)
-  expect game.is_in_view(1) and game.dares.open?.made_at == 125
+  game.place(Glass.new(:flute, g4, 1), column, 125)
+  game.advance()
+  expect dared_note(game) == if is_dared { g4 } else { none }
+}
+
+test "a glass is judged at the note that it has now, and the dare stands if a sip then spoils it" {
+  var game = game_with([empty(:goblet, g4), Glass.new(:coupe, g4 - 2, 2)])
+  while game.glassware.glasses[1].note != g4 { game.advance() }
+  expect game.dares.open?.made_at == 125
 }
 
 test "a glass is dared in the very tick that a sip clears its note" {

@@ -53,6 +53,15 @@ pub fn Spot.stays_in_view(self, from: Tick, to: Tick) -> Bool {
   @is_in_view(from) and @is_in_view(to)
 }
 
+// Crossing the lobby takes more than nine seconds, so in that long no glass can come and go.
+pub fn Spot.is_ever_in_view(self, from: Tick, to: Tick) -> Bool {
+  require from <= to <= from + 9 * ticks_per_second
+
+  claim result == any tick in from..=to { @is_in_view(tick) }
+
+  @is_in_view(from) or @is_in_view(to)
+}
+
 expect tick_length * ticks_per_second == 1s
 
 test "the lanes cross in opposite directions" {
