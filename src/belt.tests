@@ -7,12 +7,6 @@ import ./player { Player, down, up }
 
 const c5 = 12
 
-fn Player.with_glasses(glasses: [Glass]) -> Player {
-  var player = Player.with_one_glass(glasses[0])
-  for glass in glasses[1..] { player.bring(glass) }
-  player
-}
-
 fn Player.wait_ticks(edit self, ticks: Int) { @wait(tick_length * ticks) }
 
 fn Player.breath(self) -> Int { @app.game.voice.breath }

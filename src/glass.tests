@@ -1,5 +1,10 @@
 import ./voice { Voice }
 
+// The same glass, with a vibration of exactly this many marks.
+pub fn ringing_at(glass: Glass, marks: Marks) -> Glass {
+  Glass { ..glass, vibration: marks * mark }
+}
+
 // Returns how many ticks a still glass stands a held note, or none if it outlasts any breath.
 fn ticks_to_break(kind: Kind, loudness: Loudness, semitones_off: Int) -> Int? {
   var glass = Glass.new(kind, 12, 0)

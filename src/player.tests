@@ -17,9 +17,11 @@ pub const shift_left = "\x1b[1;2D"
 
 pub data Player { app: App, session: ui.Session }
 
-// Starts a game with seed 1, past the opening screen.
-pub fn Player.new() -> Player {
-  var player = Player { app: App.new(1), session: ui.Session.new((80, 24)) }
+pub fn Player.new() -> Player { Player.with_seed(1) }
+
+// Starts a game, past the opening screen.
+pub fn Player.with_seed(seed: u64) -> Player {
+  var player = Player { app: App.new(seed), session: ui.Session.new((80, 24)) }
   player.press("\r")
   player
 }
@@ -46,6 +48,14 @@ pub fn Player.with_one_glass(glass: Glass) -> Player {
   var player = Player.new()
   player.app.game = Intermission.without_trays(1)
   _ = player.app.game.add_tray(Spot { lane: :gallery, behind: -30 }, [glass])
+  player
+}
+
+// Each glass is on a tray of its own, and there are no others.
+pub fn Player.with_glasses(glasses: [Glass]) -> Player {
+  var player = Player.new()
+  player.app.game = Intermission.without_trays(1)
+  for glass in glasses { player.bring(glass) }
   player
 }
 
