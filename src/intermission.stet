@@ -1,7 +1,7 @@
 // One game: ninety seconds of trays crossing the lobby while the soprano sings.
 import random { Rng }
 import ./admirers { choose_glass, is_fair_target }
-import ./bill
+import ./bill { Item }
 import ./catering { load_tray }
 import ./dare { Dares }
 import ./glass { Glass, Risk, after_hearing, has_heard_once, is_retuned_fairly }
@@ -166,6 +166,26 @@ spec fn is_dared_fairly(before: Intermission, after: Intermission) -> Bool {
   }
 }
 
+// Empty glasses come first, the thinnest first, and then spills. Otherwise the trays decide.
+spec fn comes_before(first: Item, second: Item) -> Bool {
+  if first.is_spill != second.is_spill {
+    second.is_spill
+  } else if first.is_spill or first.kind == second.kind {
+    first.glass_id < second.glass_id
+  } else {
+    first.kind is :flute or second.kind is :goblet
+  }
+}
+
+// Whether the glasses that broke in one tick were billed in order, and a spill left no streak.
+spec fn is_counted_fairly(before: Intermission, after: Intermission) -> Bool {
+  items = after.glassware.bill
+  every at in before.glassware.bill.size..items.size {
+    (not items[at].is_spill or after.glassware.streak == 0)
+      and every later in at + 1..items.size { comes_before(items[at], items[later]) }
+  }
+}
+
 // Whether nothing has happened but that the player worked her controls, and at most one tick
 // passed.
 pub spec fn follows_fairly(before: Intermission, after: Intermission) -> Bool {
@@ -249,6 +269,8 @@ pub fn Intermission.advance(edit self) {
       @glassware.glasses[id].is_broken() == (old @glassware).glasses[id].is_broken()
     }
   }
+
+  claim is_counted_fairly(old self, self)
 
   // Prizes and dares keep to rules 8 and 9 in NOTES.md, until the bell.
   claim if old @tick < last_tick {

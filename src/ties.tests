@@ -1,5 +1,7 @@
 // Glasses that break in the same tick. Her pitch and her aim begin at C5, with f set.
-import ./glass { Glass, Kind, ringing_at }
+import random
+import ./bill { Streak }
+import ./glass { Glass, Kind, Sips, ringing_at }
 import ./player { Player }
 
 const c5 = 12
@@ -41,4 +43,39 @@ test "a flute is counted before a goblet that breaks with it" {
   player.wait(40ms)
   expect player.items() == [(:flute, 10, 3), (:goblet, 40, 5)]
   expect player.app.game.glassware.streak == 2
+}
+
+// Builds up a streak, and then breaks all of these glasses in one tick.
+fn after_tie(streak: Streak, glasses: [Glass]) -> Player {
+  var player = Player.with_glasses(List.filled(streak, ringing_at(Glass.new(:flute, c5, 0), 50)))
+  player.press(" ")
+  player.app.advance()
+  for glass in glasses { player.bring(ringing_at(glass, glass.kind.limit)) }
+  player.app.advance()
+  expect player.items().size == streak + glasses.size
+  player
+}
+
+test "wherever tied glasses stand, the empty ones tip thinnest first, and a spill ends the streak" (
+  streak: Streak,
+  empties: List<Kind>,
+  drinks: List<Kind>,
+  seed: u64,
+) {
+  var tips = List<Int>(), count = Int(streak)
+  for (kind, tip) in [(Kind.flute, 10), (Kind.coupe, 15), (Kind.goblet, 20)] {
+    for _ in 0..empties.count(empty => empty == kind) {
+      count = min(count + 1, 5)
+      tips.push(tip * count)
+    }
+  }
+
+  var glasses = empties.map(kind => Glass.new(kind, c5, 0)), rng = random.new(seed)
+  glasses.append(drinks.map(kind => Glass.new(kind, c5, 1)))
+  rng.shuffle(edit glasses)
+  player = after_tie(streak, glasses)
+  tied = player.app.game.glassware.bill[streak..]
+  expect tied.map(item => item.tip) == tips + List.filled(drinks.size, 0)
+  expect player.app.game.glassware.streak == if drinks.is_empty() { count } else { 0 }
+  expect tied[empties.size..].map(item => item.glass_id).is_sorted()
 }
