@@ -21,6 +21,9 @@ This is the reading that the game takes of the ticket on belting, for the owner 
    broken alone, counting every glass that will come in by then.
 10. A belt lasts 5 ticks at most, and I pay for each of them in breath.
 11. Belts change nothing else: a game in which I never belt plays as it would if there were none.
+12. When glasses break together, my tips and my streak don't depend on where they stand.
+13. The seed and my keys decide which glasses break, and in which ticks. No change to the dares or the
+    tips alters that.
 
 ## Other rules that a player would notice
 - Every empty glass is fair game, dared or not. A glass with any drink left in it counts as full.
@@ -42,6 +45,9 @@ This is the reading that the game takes of the ticket on belting, for the owner 
 - If she runs out of breath, she can't sing until two thirds of it is back, and Space has to be
   pressed again then.
 - A breath or a spill ends a streak.
+- Of the glasses that break in one tick, the empty flutes are counted first, then the empty coupes,
+  the empty goblets and the spills, so a tick with a spill ends with no streak. The bill lists them in
+  that order, and otherwise in the order of the trays.
 - Waiters speed up as the bell nears, and later trays have more drinks, tuned closer to the empty
   glasses. The last tray may still be coming in at the bell.
 - The game waits while the terminal is too small. On a slow terminal it slows down, and skips nothing.

@@ -82,7 +82,10 @@ The numbers are those of the rules in NOTES.md. A tick is a 25th of a second.
     30%, and isn't out of breath or belting. A glass only hears a belted note in a tick that she paid
     6% for, and in which her pitch didn't move.
 11. Only `b` starts a belt, and outside one she's heard at the loudness that's set, for its usual
-    cost. That the rest of the game plays as it did is only tested.
+    cost. That belts change nothing else is only tested.
+12. The glasses that break in one tick are billed in this order: empty flutes, empty coupes, empty
+    goblets, spills. A tick with a spill ends with no streak. That the tips and the streak then come
+    out the same wherever the glasses stand is only tested, on shuffled ties.
 
 **The keys.** Whatever key or timer comes during play, at most one tick passes. If none does, the
 glasses, the bill, the dares, her pitch and her breath stay as they were. If one does, she slides or
@@ -118,9 +121,9 @@ These are only tested too:
 - The prices, the tips and the streaks, and what's on the trays.
 - When a dare comes, which of the fair glasses it names, and how much it's for. A plain model checks
   these after every tick of whole games.
-- That dares change nothing else. Six games that were recorded before them still give the same totals.
-- That belts change nothing else. Those six games, and three of random keys other than `b`, give the
-  totals that they did before there were belts.
+- That dares and belts change nothing else. Six games that ignore both, and three of random keys that
+  never belt, give their recorded totals.
+- Rule 13. In five recorded games, two sums of the glasses that break and their ticks stay the same.
 - That a straw warns of every sip in a game. Only a single guest's countdown is proved.
 - In whole simulated games, a careful player can avoid every spill, and does far better than a
   careless one. On average she only makes a success if she goes for the dares.
@@ -147,5 +150,6 @@ In src/, the rules know nothing about the screen:
 | sweep, band | The proofs of rule 5 and of the band's promise, which the game doesn't run |
 | player.tests | The player that the screen's tests share |
 | belt.tests | Belts played at the keyboard, and a plain version of her breath |
+| ties.tests | Glasses that break in the same tick |
 | dare_model.tests | A plain version of the dares, which follows each of the playtests |
 | playtest.tests | Whole games, which check the balance after a change to the numbers |

@@ -104,11 +104,15 @@ test "paging through a whole game's bill lists each breakage in order, and the l
     player.attack_a_glass()
     before = player.app.game.glassware.glasses
     player.app.advance()
+    var broken = List<Glass>()
     for id, glass in player.app.game.glassware.glasses {
-      if glass.is_broken() and not before[id].is_broken() {
-        time = clock_text(player.app.game.tick / 25)
-        breakages.push("{time} {name_of(glass.note)} {wording(glass.kind, glass.sips_left)}")
-      }
+      if glass.is_broken() and not before[id].is_broken() { broken.push(glass) }
+    }
+
+    empties = broken.filter(glass => glass.is_empty()).sorted_by(glass => glass.kind.limit)
+    for glass in empties + broken.filter(glass => not glass.is_empty()) {
+      time = clock_text(player.app.game.tick / 25)
+      breakages.push("{time} {name_of(glass.note)} {wording(glass.kind, glass.sips_left)}")
     }
   }
 

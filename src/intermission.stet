@@ -1,10 +1,10 @@
 // One game: ninety seconds of trays crossing the lobby while the soprano sings.
 import random { Rng }
 import ./admirers { choose_glass, is_fair_target }
-import ./bill { Item }
+import ./bill { Item, last_turn, turn_of }
 import ./catering { load_tray }
 import ./dare { Dares }
-import ./glass { Glass, Risk, after_hearing, has_heard_once, is_retuned_fairly }
+import ./glass { Glass, Kind, Risk, after_hearing, has_heard_once, is_retuned_fairly }
 import ./glassware { Glassware }
 import ./guest { Guest }
 import ./lobby { Lane, Spot, Tick, last_tick }
@@ -296,7 +296,40 @@ pub fn Intermission.advance(edit self) {
   if @dares.is_due(@tick) and choose_glass(self) is some(id) { @dares.make(id, @tick) }
 }
 
-// Only a glass that the player can see hears her. Returns the ids of those that this breaks.
+spec fn is_earlier(kind: Kind, is_spill: Bool, id: Int, turn: Int, next_id: Int) -> Bool {
+  turn_of(kind, is_spill) < turn or (turn_of(kind, is_spill) == turn and id < next_id)
+}
+
+// Whether just the glasses that come before this one, in this turn, have been rung and billed.
+spec fn has_rung(
+  before: Intermission,
+  after: Intermission,
+  sound: Sound?,
+  broken: [Size],
+  turn: Int,
+  next_id: Int,
+) -> Bool {
+  items = after.glassware.bill
+  after.spots.size == before.spots.size
+    and items.size >= before.glassware.bill.size
+    and is_counted_fairly(before, after)
+    and (every id in broken { has_just_broken(before, after, id) })
+    and (every at in before.glassware.bill.size..items.size {
+      is_earlier(items[at].kind, items[at].is_spill, items[at].glass_id, turn, next_id)
+    })
+    and every id, glass in before.glassware.glasses {
+      (not has_just_broken(before, after, id) or broken.has(id))
+        and after.glassware.glasses[id]
+          == if is_earlier(glass.kind, glass.sips_left > 0, id, turn, next_id) {
+            after_hearing(glass, if before.is_in_view(id) { sound } else { none })
+          } else {
+            glass
+          }
+    }
+}
+
+// Only a glass that the player can see hears her. Returns the ids of those that this breaks. A
+// glass is billed as it breaks, so they're rung in the order in which they have to be counted.
 fn Intermission.ring_glasses(edit self, sound: Sound?) -> List<Size> {
   claim @spots == old @spots and @tick == old @tick and @voice == old @voice
   claim every id in 0..@spots.size {
@@ -310,11 +343,20 @@ fn Intermission.ring_glasses(edit self, sound: Sound?) -> List<Size> {
     if has_just_broken(old self, self, id) { result.has(id) }
   }
 
+  claim is_counted_fairly(old self, self)
+
   var broken = List<Size>()
-  for id, spot in @spots {
-    was_whole = not @glassware.glasses[id].is_broken()
-    @glassware.ring(id, if spot.is_in_view(@tick) { sound } else { none }, @tick)
-    if was_whole and @glassware.glasses[id].is_broken() { broken.push(id) }
+  for turn in 0..last_turn + 1 {
+    invariant has_rung(old self, self, sound, broken, turn, 0)
+
+    for id, spot in @spots {
+      invariant has_rung(old self, self, sound, broken, turn, id)
+
+      glass = @glassware.glasses[id]
+      if turn_of(glass.kind, is_spill: not glass.is_empty()) != turn { continue }
+      @glassware.ring(id, if spot.is_in_view(@tick) { sound } else { none }, @tick)
+      if not glass.is_broken() and @glassware.glasses[id].is_broken() { broken.push(id) }
+    }
   }
 
   broken
@@ -326,6 +368,7 @@ fn Intermission.let_guests_sip(edit self) {
     and @tick == old @tick
     and @voice == old @voice
     and @dares == old @dares
+    and @glassware.bill == old @glassware.bill
   claim every id in 0..@spots.size {
     is_retuned_fairly((old @glassware).glasses[id], @glassware.glasses[id])
       and @glassware.glasses[id].vibration == (old @glassware).glasses[id].vibration
