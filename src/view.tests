@@ -173,7 +173,7 @@ test "a larger terminal shows the same stage, whole and in the middle" {
 
 test "q quits from the opening screen, and from a terminal that's too small" {
   var player = Player { app: App.new(1), session: ui.Session.new(each((80, 24), (40, 10))) }
-  player.press("q")
+  player.press(each("q", "Q"))
   expect player.session.has_quit()
 }
 
@@ -221,4 +221,22 @@ test "every frame of a riotous game can be drawn" {
   }
 
   expect frames == last_tick and player.screen().contains("Bill for breakages")
+}
+
+test "with Caps Lock on she can swoop, belt, pause, ask for the bill, replay and quit" {
+  var player = Player.new()
+  player.press("X")
+  expect player.app.game.voice.aim == 16
+  player.press("ZB")
+  expect player.app.game.voice.aim == 12 and player.screen().contains("belting!")
+  player.press("P")
+  expect player.app.scene is :paused
+  player.press("P")
+  expect player.app.scene is :playing
+  player.press(each("Q", "PQ"))
+  expect player.screen().contains("Bill for breakages")
+  player.press("R")
+  expect player.app.scene is :playing and player.app.seed == 1
+  player.press("QQ")
+  expect player.session.has_quit()
 }
