@@ -240,3 +240,17 @@ test "with Caps Lock on she can swoop, belt, pause, ask for the bill, replay and
   player.press("QQ")
   expect player.session.has_quit()
 }
+
+test "on every screen, each capital does just what its small letter does" {
+  (keys, columns) = each(("", 80), ("\r", 80), ("\rp", 80), ("\rq", 80), ("\r", 79))
+  letter = each("abcdefghijklmnopqrstuvwxyz".char_list())
+  outcomes = [letter, letter.upper_ascii()].map(key => {
+    var player = Player { app: App.new(1), session: ui.Session.new((80, 24)) }
+    player.press(keys)
+    player.session.resize((columns, 24))
+    player.press("{key}")
+    (player.screen(), player.app.scene, player.app.game.voice, player.session.has_quit())
+  })
+
+  expect outcomes[0] == outcomes[1]
+}
