@@ -21,6 +21,8 @@ It needs a terminal of at least 80 by 24 that shows Unicode. It makes no sound a
 | p | Pauses, and shows the instructions |
 | q | Asks for the bill early, and then quits |
 
+A capital does what its small letter does, so Caps Lock makes no difference.
+
 Each glass is marked with its note, and with its vibration and limit, as in `42/70`. Hold its note
 and it wobbles wider and wider until it breaks. Louder is quicker, but it takes more breath and
 shakes the glasses a semitone away.
@@ -81,7 +83,7 @@ The numbers are those of the rules in NOTES.md. A tick is a 25th of a second.
     a full breath, unless she has stopped for breath. She can start one exactly when she has at least
     30%, and isn't out of breath or belting. A glass only hears a belted note in a tick that she paid
     6% for, and in which her pitch didn't move.
-11. Only `b` starts a belt, and outside one she's heard at the loudness that's set, for its usual
+11. Only `b` or `B` starts a belt, and outside one she's heard at the loudness that's set, for its usual
     cost. That belts change nothing else is only tested.
 12. The glasses that break in one tick are billed in this order: empty flutes, empty coupes, empty
     goblets, spills. A tick with a spill ends with no streak. That the tips and the streak then come
@@ -116,7 +118,7 @@ The proofs stop at the game's state. All that's drawn from it is tested, through
 These are only tested too:
 
 - Which key works which control, and how long a breath lasts. A plain model follows her breath
-  through generated keys.
+  through generated keys. Every capital is compared with its small letter, on every screen.
 - How much vibration a tick of her voice adds, belted or not, and so how long a glass takes to break.
 - The prices, the tips and the streaks, and what's on the trays.
 - When a dare comes, which of the fair glasses it names, and how much it's for. A plain model checks

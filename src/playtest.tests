@@ -139,7 +139,7 @@ test "on average it takes a player who goes for the dares to make a success" {
 
 // Presses keys at random, and sums up every tick's breath, pitch, vibration and purse.
 fn mash_keys(seed: Int) -> [Int; 4] {
-  keys: [Str; 10] = [" ", "z", "x", left, right, up, up, down, "a", "B"]
+  keys: [Str; 10] = [" ", "z", "x", left, right, up, up, down, "a", "A"]
   var player = Player.new(), rng = random.new(u64(seed)), sums = [0; 4]
   player.app.game = Intermission.new(u64(seed))
   while player.app.scene is :playing {
@@ -155,7 +155,7 @@ fn mash_keys(seed: Int) -> [Int; 4] {
   sums
 }
 
-// These were recorded before there were belts, which mustn't change a game without `b`.
+// These were recorded before there were belts, which mustn't change a game that has none.
 test mash_keys {
   1 => [1798801, 3930150, 62115676, -359010]
   2 => [1860714, 2200550, 21480394, -19725]

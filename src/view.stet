@@ -23,8 +23,10 @@ pub fn show(edit app: App, is_terminal_behind: Bool) {
     :opening | :paused | :bill(_) => identical(app.game, old app.game)
   }
 
-  // Only `b` starts a belt.
-  claim before Voice.belt(_) { ui.is_pressed(:char('b')) returned true }
+  // Only `b` or `B` starts a belt.
+  claim before Voice.belt(_) {
+    ui.is_pressed(:char('b')) returned true or ui.is_pressed(:char('B')) returned true
+  }
 
   // No time passes until the terminal has taken the last frame.
   claim if is_terminal_behind and old app.scene is :playing { app.game.tick == old app.game.tick }
@@ -46,7 +48,7 @@ fn ask_for_room(columns: Size, rows: Size) {
     "Madame needs a terminal of {stage_columns}x{stage_rows}, and this one is {columns}x{rows}."
   )
   ui.text("Enlarge it, or press q to quit.")
-  if ui.is_pressed(:char('q')) { ui.quit() }
+  if is_letter_pressed('q') { ui.quit() }
 }
 
 fn show_opening(edit app: App) {
@@ -56,7 +58,7 @@ fn show_opening(edit app: App) {
   })
 
   if ui.is_pressed(:enter) or ui.is_pressed(:char(' ')) { app.play() }
-  if ui.is_pressed(:char('q')) { ui.quit() }
+  if is_letter_pressed('q') { ui.quit() }
 }
 
 fn show_pause(edit app: App) {
@@ -65,8 +67,8 @@ fn show_pause(edit app: App) {
     draw_keys(edit stage, [("p", "carry on"), ("q", "ask for the bill")])
   })
 
-  if ui.is_pressed(:char('p')) or ui.is_pressed(:enter) or ui.is_pressed(:char(' ')) { app.play() }
-  if ui.is_pressed(:char('q')) { app.ask_for_bill() }
+  if is_letter_pressed('p') or ui.is_pressed(:enter) or ui.is_pressed(:char(' ')) { app.play() }
+  if is_letter_pressed('q') { app.ask_for_bill() }
 }
 
 fn play(edit app: App, is_terminal_behind: Bool) {
@@ -92,8 +94,8 @@ fn play(edit app: App, is_terminal_behind: Bool) {
 
   steer(edit app.game.voice)
   if ui.every("tick", tick_length) and not is_terminal_behind { app.advance() }
-  if ui.is_pressed(:char('p')) { app.pause() }
-  if ui.is_pressed(:char('q')) { app.ask_for_bill() }
+  if is_letter_pressed('p') { app.pause() }
+  if is_letter_pressed('q') { app.ask_for_bill() }
 }
 
 // No key that's used for singing leaves the bill, since the bell may ring in the middle of a
@@ -114,19 +116,24 @@ fn show_bill(edit app: App, first_item: Size) {
   if ui.is_pressed(:page_up) { app.scroll_bill(-items_per_page, items_per_page) }
   if ui.is_pressed(:page_down) { app.scroll_bill(items_per_page, items_per_page) }
   if ui.is_pressed(:enter) { app.play_next() }
-  if ui.is_pressed(:char('r')) { app.replay() }
-  if ui.is_pressed(:char('q')) { ui.quit() }
+  if is_letter_pressed('r') { app.replay() }
+  if is_letter_pressed('q') { ui.quit() }
 }
 
 fn steer(edit voice: Voice) {
   if ui.is_pressed(:left) { voice.steer(-1) }
   if ui.is_pressed(:right) { voice.steer(1) }
-  if ui.is_pressed(:char('z')) or ui.is_pressed(:left, mods: :shift) { voice.steer(-swoop) }
-  if ui.is_pressed(:char('x')) or ui.is_pressed(:right, mods: :shift) { voice.steer(swoop) }
+  if is_letter_pressed('z') or ui.is_pressed(:left, mods: :shift) { voice.steer(-swoop) }
+  if is_letter_pressed('x') or ui.is_pressed(:right, mods: :shift) { voice.steer(swoop) }
   if ui.is_pressed(:up) { voice.swell() }
   if ui.is_pressed(:down) { voice.soften() }
-  if ui.is_pressed(:char('b')) { voice.belt() }
+  if is_letter_pressed('b') { voice.belt() }
   if ui.is_pressed(:char(' ')) { voice.start_or_stop() }
+}
+
+// Takes a small letter, and accepts its capital too, since Caps Lock may be on.
+fn is_letter_pressed(letter: Char) -> Bool {
+  ui.is_pressed(:char(letter)) or ui.is_pressed(:char(letter.upper_ascii()))
 }
 
 // Draws on a stage of a fixed size, in the middle of the terminal.
