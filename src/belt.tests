@@ -65,7 +65,7 @@ test "a belt after tick 295 wins the first dare, and one after tick 296 is too l
   player.press("x ")
   player.wait_ticks(8)
   player.press(" ")
-  while player.app.game.tick < tick { player.app.advance() }
+  while player.app.game.tick < tick { player.advance() }
   expect player.readings() == [0]
   player.press("b")
   expect player.screen().contains("goblet on E5, at f,")
@@ -180,7 +180,7 @@ test "whatever keys are pressed, her breath follows a plain model" (steps: [Step
     if step.ticks == 0 { player.press(step.key) }
     lungs.press(step)
     for _ in 0..step.ticks {
-      player.app.advance()
+      player.advance()
       lungs.tick()
     }
 

@@ -22,7 +22,7 @@ fn after_breaking(glasses: [Glass]) -> Player {
   }
 
   player.press("{up} ")
-  for _ in 0..25 { player.app.advance() }
+  for _ in 0..25 { player.advance() }
   player.press("q")
   player
 }
@@ -103,7 +103,7 @@ test "paging through a whole game's bill lists each breakage in order, and the l
   while player.app.scene is :playing {
     player.attack_a_glass()
     before = player.app.game.glassware.glasses
-    player.app.advance()
+    player.advance()
     var broken = List<Glass>()
     for id, glass in player.app.game.glassware.glasses {
       if glass.is_broken() and not before[id].is_broken() { broken.push(glass) }
@@ -212,7 +212,7 @@ test "the foot counts the dares, even one that's still open, and a new game star
   var player = Player.with_dare([Glass.new(:flute, 0, 0)])
   for round, note in [0, 4, 8, 12, 16, 20, 24] {
     if round > 0 { player.bring(Glass.new(:flute, note, 0)) }
-    while player.app.game.dares.open is none { player.app.advance() }
+    while player.app.game.dares.open is none { player.advance() }
     if round == 5 { player.wait(7s) }
     player.shatter(note)
     player.press(" ")

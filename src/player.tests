@@ -63,9 +63,9 @@ pub fn Player.with_glasses(glasses: [Glass]) -> Player {
 pub fn Player.with_dare(glasses: [Glass]) -> Player {
   var player = Player.new()
   player.app.game = Intermission.without_trays(1)
-  for _ in 0..124 { player.app.advance() }
+  for _ in 0..124 { player.advance() }
   for glass in glasses { player.bring(glass) }
-  player.app.advance()
+  player.advance()
   player
 }
 
@@ -80,7 +80,7 @@ pub fn Player.shatter(edit self, note: Int) {
   @app.game.voice.steer(i8(note - @app.game.voice.aim))
   if @app.game.voice.activity is :breathing { @app.game.voice.start_or_stop() }
   billed = @app.game.glassware.bill.size
-  while @app.game.glassware.bill.size == billed and @app.scene is :playing { @app.advance() }
+  while @app.game.glassware.bill.size == billed and @app.scene is :playing { @advance() }
 }
 
 fn Player.frame(edit self) -> Frame {
@@ -120,6 +120,9 @@ pub fn Player.press(edit self, keys: Str) {
   _ = @screen()
 }
 
+// Plays a tick without running the view, which is quicker than `wait`.
+pub fn Player.advance(edit self) { @app.advance() }
+
 pub fn Player.wait(edit self, time: Duration) {
   for _ in 0..time.ms() / tick_length.ms() {
     @session.advance(tick_length)
@@ -145,7 +148,7 @@ pub fn Player.wreck_the_lobby(edit self) {
   @app.game.voice.swell()
   while @app.scene is :playing {
     @attack_a_glass()
-    @app.advance()
+    @advance()
   }
 }
 
@@ -162,7 +165,7 @@ pub fn watch_two_games(check: fn(Intermission, Picture)) {
         check(player.app.game, picture)
       }
 
-      player.app.advance()
+      player.advance()
     }
   }
 }

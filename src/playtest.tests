@@ -144,7 +144,7 @@ fn mash_keys(seed: Int) -> [Int; 4] {
   player.app.game = Intermission.new(u64(seed))
   while player.app.scene is :playing {
     if rng.below(8) == 0 { player.press(keys[rng.below(keys.size)]) }
-    player.app.advance()
+    player.advance()
     game = player.app.game
     sums[0] += game.voice.breath
     sums[1] += game.voice.pitch

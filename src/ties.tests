@@ -49,9 +49,9 @@ test "a flute is counted before a goblet that breaks with it" {
 fn after_tie(streak: Streak, glasses: [Glass]) -> Player {
   var player = Player.with_glasses(List.filled(streak, ringing_at(Glass.new(:flute, c5, 0), 50)))
   player.press(" ")
-  player.app.advance()
+  player.advance()
   for glass in glasses { player.bring(ringing_at(glass, glass.kind.limit)) }
-  player.app.advance()
+  player.advance()
   expect player.items().size == streak + glasses.size
   player
 }

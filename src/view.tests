@@ -216,7 +216,7 @@ test "every frame of a riotous game can be drawn" {
   while player.app.scene is :playing {
     player.attack_a_glass()
     expect player.screen().contains("Bell in")
-    player.app.advance()
+    player.advance()
     frames += 1
   }
 
