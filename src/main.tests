@@ -48,6 +48,19 @@ test "a whole intermission ends with the bill for the seed that was asked for" {
   expect Stdout.out.contains("performance no. 1") and Stdout.out.contains("Empty coupe")
 }
 
+test "a q just after the bell doesn't end the program, but a later one or Ctrl-C does" {
+  run_as_written()
+  set_time_limit(120s)
+  (time, key, exit_code) = each((92100ms, "q", 0), (91200ms, "\x03", 130))
+  start = Clock.monotonic()
+
+  // The bell rings at 91 seconds.
+  Stdin.after(1s, "\r")
+  Stdin.after(91100ms, "q")
+  Stdin.after(time, key)
+  expect main() == exit_code and time <= Clock.monotonic() - start < time + 10ms
+}
+
 test "a seed has to be a whole number" {
   Env.arguments = ["--seed", each("-1", "high")]
   expect main() == 2

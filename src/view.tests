@@ -254,3 +254,48 @@ test "on every screen, each capital does just what its small letter does" {
 
   expect outcomes[0] == outcomes[1]
 }
+
+// Plays the last tick through the view, so that the bill has only just appeared.
+fn Player.play_to_the_bell(edit self) {
+  while @app.game.tick < last_tick - 1 {
+    @attack_a_glass()
+    @advance()
+  }
+
+  @wait(tick_length)
+  expect @screen().contains("Bill for breakages")
+}
+
+fn Player.press_after(edit self, time: Duration, keys: Str) {
+  @session.advance(time)
+  @press(keys)
+}
+
+test "for a second after each game's bell q does nothing, and the bill can be scrolled" {
+  var player = Player.new()
+  if each(false, true) {
+    player.play_to_the_bell()
+    player.press_after(2s, "\r")
+  }
+
+  player.play_to_the_bell()
+  player.press_after(100ms, "q{down}")
+  expect not player.session.has_quit() and player.screen().contains("↑ 1 more")
+  player.press_after(800ms, "Q")
+  expect not player.session.has_quit() and player.screen().contains("↑ 1 more")
+  player.press_after(200ms, "q")
+  expect player.session.has_quit()
+}
+
+test "q quits at once from a bill that she asked for, even just after the last game's bell" {
+  var player = Player.new()
+  if each(false, true) {
+    player.play_to_the_bell()
+    player.press(each("r", "\r"))
+    expect player.app.scene is :playing
+  }
+
+  player.press(each("q", "pq"))
+  player.press_after(50ms, "q")
+  expect player.session.has_quit()
+}
