@@ -299,3 +299,34 @@ test "q quits at once from a bill that she asked for, even just after the last g
   player.press_after(50ms, "q")
   expect player.session.has_quit()
 }
+
+table Step | key: Str | time: Duration | columns: Int? {
+  small_q  | "q"      | 0s             | none
+  capital  | "Q"      | 0s             | none
+  pause    | "p"      | 0s             | none
+  scroll   | down     | 0s             | none
+  one_tick | ""       | 40ms           | none
+  a_while  | ""       | 480ms          | none
+  shrink   | ""       | 0s             | 79
+  enlarge  | ""       | 0s             | 80
+}
+
+test "whatever happens around the bell, q quits from a bill unless it came unasked within a second" (
+  steps: [Step; 24],
+) {
+  set_time_limit(120s)
+  var player = Player.with_glasses([]), now = 0s, safe_until = 0s
+  while player.app.game.tick < last_tick - 1 { player.advance() }
+  for step in steps {
+    was_bill = player.app.scene is :bill(_)
+    is_small = player.screen().contains("needs a terminal")
+    if step.columns is some(columns) { player.session.resize((columns, 24)) }
+    now += step.time
+    player.press_after(step.time, step.key)
+
+    is_q = step is :small_q | :capital
+    if player.app.scene is :bill(_) and not was_bill and not is_q { safe_until = now + 1s }
+    expect player.session.has_quit() == (is_q and (is_small or (was_bill and now >= safe_until)))
+    if player.session.has_quit() { return }
+  }
+}
