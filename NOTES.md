@@ -54,6 +54,9 @@ This is the reading that the game takes of the ticket on belting, for the owner 
   A frame counts as seen once the system has taken it, so a stall only holds the game when the
   buffers on the way are full.
 - On the bill, Enter starts the next seed and r replays the same one. No singing key dismisses it.
+- For one second after the bell brings up the bill, `q` does nothing there. Its other keys and Ctrl-C
+  work at once, and so does `q` on a bill that she asked for. The second runs on while the terminal is
+  too small, where `q` always quits.
 - The verdicts for a gain begin at 1, 300, 1000 and 1500 crowns.
 
 ### Dares

@@ -19,7 +19,7 @@ It needs a terminal of at least 80 by 24 that shows Unicode. It makes no sound a
 | ↑ ↓ | Sings louder or softer |
 | b | Belts for a fifth of a second, if she has 30% of her breath to spend on it |
 | p | Pauses, and shows the instructions |
-| q | Asks for the bill early, and then quits |
+| q | Asks for the bill early, and then quits. For a second after the bell it does nothing. |
 
 A capital does what its small letter does, so Caps Lock makes no difference.
 
@@ -119,6 +119,7 @@ These are only tested too:
 
 - Which key works which control, and how long a breath lasts. A plain model follows her breath
   through generated keys. Every capital is compared with its small letter, on every screen.
+- That `q` does nothing for a second after the bell, through generated keys, waits and resizes.
 - How much vibration a tick of her voice adds, belted or not, and so how long a glass takes to break.
 - The prices, the tips and the streaks, and what's on the trays.
 - When a dare comes, which of the fair glasses it names, and how much it's for. A plain model checks

@@ -120,8 +120,9 @@ pub fn Player.press(edit self, keys: Str) {
   _ = @screen()
 }
 
-// Plays a tick without running the view, which is quicker than `wait`.
-pub fn Player.advance(edit self) { @app.advance() }
+// Plays a tick without running the view, which is quicker than `wait`. The session's clock doesn't
+// move, so use `wait` where the time of the bell matters.
+pub fn Player.advance(edit self) { @app.advance(now: 0s) }
 
 pub fn Player.wait(edit self, time: Duration) {
   for _ in 0..time.ms() / tick_length.ms() {

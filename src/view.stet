@@ -93,13 +93,13 @@ fn play(edit app: App, is_terminal_behind: Bool) {
   })
 
   steer(edit app.game.voice)
-  if ui.every("tick", tick_length) and not is_terminal_behind { app.advance() }
+  if ui.every("tick", tick_length) and not is_terminal_behind { app.advance(ui.elapsed()) }
   if is_letter_pressed('p') { app.pause() }
   if is_letter_pressed('q') { app.ask_for_bill() }
 }
 
 // No key that's used for singing leaves the bill, since the bell may ring in the middle of a
-// phrase.
+// phrase. Nor does a `q` that was meant to ask for the bill, but came just after the bell.
 fn show_bill(edit app: App, first_item: Size) {
   on_stage((edit stage) => {
     draw_bill(edit stage, app.game, first_item, app.seed)
@@ -117,7 +117,7 @@ fn show_bill(edit app: App, first_item: Size) {
   if ui.is_pressed(:page_down) { app.scroll_bill(items_per_page, items_per_page) }
   if ui.is_pressed(:enter) { app.play_next() }
   if is_letter_pressed('r') { app.replay() }
-  if is_letter_pressed('q') { ui.quit() }
+  if is_letter_pressed('q') and not app.has_bell_just_rung(ui.elapsed()) { ui.quit() }
 }
 
 fn steer(edit voice: Voice) {
