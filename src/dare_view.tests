@@ -1,7 +1,7 @@
 import extra/term_ui as ui
 import ./app { App }
 import ./glass { Glass, Kind }
-import ./player { Player, up, watch_two_games }
+import ./player { Player, left, up, watch_two_games }
 
 fn line_of(edit player: Player) -> Text { player.screen().lines()[14].replace("▀", "").trim() }
 
@@ -79,6 +79,24 @@ test "the heart on the scale has its own glass's wobble, even among other glasse
 
   marks.dedup()
   expect marks == ["♥", "(♥)", "((♥))", "(((♥)))"]
+}
+
+test "the heart keeps its own wobble when a sip puts a thinner glass on its note" {
+  var player = Player.with_dare([Glass.new(:goblet, 2, 0)]), marks = Map<Int, Text>()
+  player.bring(Glass.new(:coupe, 0, 1))
+  while player.app.game.glassware.glasses[1].note != 2 { player.advance() }
+
+  // She rings both to 60 or more, and then lets them fade.
+  player.press("zz{left}{left} ")
+  while player.app.game.dares.open is not none {
+    [goblet, coupe] = player.app.game.glassware.glasses else panic("there are two glasses")
+    expect goblet.vibration == coupe.vibration
+    marks[goblet.reading()] = player.picture().text_around(10, 15, 4).trim()
+    if goblet.reading() >= 60 and player.app.game.voice.activity is :singing { player.press(" ") }
+    player.advance()
+  }
+
+  expect marks.get(20) == "♥" and marks.get(40) == "(♥)" and marks.get(60) == "((♥))"
 }
 
 test "a neighbor's wider wobble hides neither the heart nor its wobble" {
