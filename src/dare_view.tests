@@ -1,6 +1,6 @@
 import extra/term_ui as ui
 import ./app { App }
-import ./glass { Glass, Kind }
+import ./glass { Glass, Kind, Sips, ringing_at }
 import ./player { Player, left, up, watch_two_games }
 
 fn line_of(edit player: Player) -> Text { player.screen().lines()[14].replace("▀", "").trim() }
@@ -97,6 +97,33 @@ test "the heart keeps its own wobble when a sip puts a thinner glass on its note
   }
 
   expect marks.get(20) == "♥" and marks.get(40) == "(♥)" and marks.get(60) == "((♥))"
+}
+
+// A glass whose wobble is this wide, from 0 to 3.
+fn shaken(kind: Kind, note: Int, sips: Sips, width: Int) -> Glass {
+  ringing_at(Glass.new(kind, note, sips), kind.limit * (25 * width + 15) / 100)
+}
+
+test "whatever else is on its note, the heart has just its own wobble, and no other mark changes" {
+  width = each(0..=3)
+  var player = Player.with_dare([shaken(each(Kind.all), 4, 0, width)])
+  expect player.screen().lines()[15].trim() == "{"(".repeat(width)}♥{")".repeat(width)}"
+
+  player.bring(shaken(:flute, each(2, 3, 5, 6), 0, each(0, 3)))
+  empty_marks = player.screen().lines()[15]
+  for other_width in 0..=3 {
+    for kind in Kind.all {
+      for sips in 0..=1 { player.bring(shaken(kind, 4, sips, other_width)) }
+    }
+
+    expect player.screen().lines()[15] == empty_marks
+  }
+}
+
+test "a drink on the heart's note keeps its own mark and wobble, in the row below" {
+  var player = Player.with_dare([Glass.new(:goblet, 4, 0)])
+  player.bring(shaken(:flute, 4, 1, 2))
+  expect player.screen().lines()[15..=16].map(line => copy line.trim()) == ["♥", "((▼))"]
 }
 
 test "a neighbor's wider wobble hides neither the heart nor its wobble" {
