@@ -41,7 +41,8 @@ This is the reading that the game takes of the ticket on belting, for the owner 
   glass breaks or reaches the door first.
 - A glass begins to wobble at a quarter of its limit, and the wobble widens at each quarter after.
 - Where things overlap on the scale, a glass's mark hides a sip's arrow, and an arrow hides a wobble.
-  A dared glass's `♥` hides the `Y` of another on its note, and its wobble hides another's wobble.
+  A dared glass's `♥` hides the `Y` and all the wobble of any other empty glass on its note. Its own
+  wobble covers a neighbor's where they overlap.
 - If she runs out of breath, she can't sing until two thirds of it is back, and Space has to be
   pressed again then.
 - A breath or a spill ends a streak.

@@ -109,8 +109,9 @@ The proofs stop at the game's state. All that's drawn from it is tested, through
   kind's sips are followed from the arrow to the glass's new mark.
 - The bill's lines are tried for each kind of glass, empty and spilled, and its scrolling keys on
   bills of up to 40 items. A whole game's pages and totals are compared with the glasses that broke.
-- A dare's hearts are compared with the state in two whole games. Its line is followed tick by tick
-  through a countdown, and read after each way of ending. The bill is tried with dares won and lost.
+- A dare's hearts are compared with the state in two whole games, and the wobble on the scale is tried
+  with every kind of glass on the same note. Its line is followed tick by tick through a countdown,
+  and read after each way of ending. The bill is tried with dares won and lost.
 - A belt's word, band, singer and loudness meter are read in each of its ticks, and after it.
 - The game waits on a terminal that's too small, and is shown whole on a large one. Through the real
   event loop, a slow or stalled terminal is sent the same screens as a quick one.

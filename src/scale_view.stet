@@ -35,7 +35,11 @@ pub fn draw_scale(edit frame: Frame, game: Intermission) {
 fn draw_glass_marks(edit frame: Frame, game: Intermission) {
   glasses = game.whole_glasses_in_view().sorted_by(glass => wobble(glass))
   dared = game.dares.open.map(dare => game.glassware.glasses[dare.glass_id])
-  for glass in glasses { draw_wobble(edit frame, glass) }
+  for glass in glasses {
+    is_under_heart = glass.is_empty() and dared?.note == glass.note
+    if not is_under_heart { draw_wobble(edit frame, glass) }
+  }
+
   if dared is some(glass) { draw_wobble(edit frame, glass) }
 
   draw_coming_sips(edit frame, game)
