@@ -1,11 +1,7 @@
 # Notes
 
 ## Open questions
-This is the reading that the game takes of the ticket on belting, for the owner to overrule.
-
-- **How hard does a belt ring while she slides?** As hard as ff, though it still costs 6% a tick. The
-  ticket gives four times ff for a held note. If a slide had that too, sweeping past a still flute
-  would break it, against rule 5. The alternative is to make belts an exception to that rule.
+There are none.
 
 ## Rules that must always hold
 1. A glass breaks only when its stored vibration passes the limit that's marked on it.
@@ -31,6 +27,7 @@ This is the reading that the game takes of the ticket on belting, for the owner 
 - She can aim while she breathes, but each phrase begins where the last one ended.
 - Her voice has moved away from a glass once it's a whole tone off. Nearer than that, the glass
   still takes up some vibration.
+- Tapping an arrow isn't a sweep under rule 5, since she holds a note between taps.
 - Every glass in view hears her equally, wherever it is in the lobby. One that's partly in a doorway
   is gray, and can't be rung or sipped.
 - A flute's limit is 50, a coupe's 70 and a goblet's 90. A coupe needs at least mf, and a goblet f,

@@ -9,6 +9,11 @@ seconds to shatter the empty ones with your voice while sparing the full ones. T
 
 It needs a terminal of at least 80 by 24 that shows Unicode. It makes no sound and saves nothing.
 
+A replay of a seed has the same trays, but a spill can change the later sips.
+
+The game waits for a terminal that stalls, but a frame counts as seen once the system has taken it.
+Through tmux or a network, a stall may not hold the game at all.
+
 ## Playing
 
 | Key | What it does |
@@ -39,13 +44,15 @@ that the sip will raise it to. The band only moves with the sip, so a drink that
 can break at once if it's raised to your note. A glass that's been drained is fair game.
 
 Admirers tip you for each empty glass, and up to five times as much for several in one breath. A
-spill costs you the glass, the drink and the cleaning. Taking home 1000 crowns is a success.
+spill costs you the glass, the drink and the cleaning. Taking home 1000 crowns is a success. When
+glasses break together, the empty ones count first, from the thinnest, and then any spills.
 
 Every few seconds they also dare you to break one empty glass, which is marked `♥`, and nothing else.
 The line above the scale gives its note, the softest loudness that breaks it, and how many of your
 seven seconds are left. Any other glass that breaks after the first second loses the dare. The prize
 is 40 crowns on top of the tip, and each win raises the next by 20, up to 100. A loss costs nothing,
-but puts the next back to 40.
+but puts the next back to 40. They only name a glass that could be broken alone, counting those that
+will come in before your time is up, though a later sip may still spoil the dare.
 
 ## What's proved
 
@@ -70,7 +77,8 @@ The numbers are those of the rules in NOTES.md. A tick is a 25th of a second.
    unless she spends breath.
 7. A glass can't break or be sipped while any of it is outside the lobby's 80 columns. The game waits
    once it has noticed that the terminal is behind. Noticing is only tested, and takes until the
-   buffers on the way are full, so a glass can still break unseen early in a stall.
+   buffers on the way are full, so a glass can still break unseen in a stall. Through tmux or a
+   network, they may never fill.
 8. Her winnings rise by the open dare's prize in the tick when its glass breaks, unless another breaks
    with it after the first 25 ticks. No other tick changes them. The dare closes exactly when its
    glass breaks, another breaks after those 25 ticks, or its 175th tick ends, so it can't pay late
