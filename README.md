@@ -51,8 +51,8 @@ Every few seconds they also dare you to break one empty glass, which is marked `
 The line above the scale gives its note, the softest loudness that breaks it, and how many of your
 seven seconds are left. Any other glass that breaks after the first second loses the dare. The prize
 is 40 crowns on top of the tip, and each win raises the next by 20, up to 100. A loss costs nothing,
-but puts the next back to 40. They only name a glass that could be broken alone, counting those that
-will come in before your time is up, though a later sip may still spoil the dare.
+but puts the next back to 40. A dare only names a glass that could be broken alone, counting those
+that will come in before your time is up, though a later sip may still spoil the dare.
 
 ## What's proved
 
@@ -91,8 +91,8 @@ The numbers are those of the rules in NOTES.md. A tick is a 25th of a second.
     a full breath, unless she has stopped for breath. She can start one exactly when she has at least
     30%, and isn't out of breath or belting. A glass only hears a belted note in a tick that she paid
     6% for, and in which her pitch didn't move.
-11. Only `b` or `B` starts a belt, and outside one she's heard at the loudness that's set, for its usual
-    cost. That belts change nothing else is only tested.
+11. Only `b` or `B` starts a belt, and outside one she's heard at the loudness that's set, for its
+    usual cost. That belts change nothing else is only tested.
 12. The glasses that break in one tick are billed in this order: empty flutes, empty coupes, empty
     goblets, spills. A tick with a spill ends with no streak. That the tips and the streak then come
     out the same wherever the glasses stand is only tested, on shuffled ties.

@@ -270,6 +270,7 @@ pub fn Intermission.advance(edit self) {
     }
   }
 
+  // Glasses that break together are counted in the order that rule 12 in NOTES.md relies on.
   claim is_counted_fairly(old self, self)
 
   // Prizes and dares keep to rules 8 and 9 in NOTES.md, until the bell.
@@ -296,11 +297,12 @@ pub fn Intermission.advance(edit self) {
   if @dares.is_due(@tick) and choose_glass(self) is some(id) { @dares.make(id, @tick) }
 }
 
+// Whether a glass is rung before the one with `next_id` is reached in this turn.
 spec fn is_earlier(kind: Kind, is_spill: Bool, id: Int, turn: Int, next_id: Int) -> Bool {
   turn_of(kind, is_spill) < turn or (turn_of(kind, is_spill) == turn and id < next_id)
 }
 
-// Whether just the glasses that come before this one, in this turn, have been rung and billed.
+// Whether just those earlier glasses have been rung, and the ones that broke were billed in order.
 spec fn has_rung(
   before: Intermission,
   after: Intermission,
