@@ -91,9 +91,9 @@ The numbers are those of the rules in NOTES.md. A tick is a 25th of a second.
     a full breath, unless she has stopped for breath. She can start one exactly when she has at least
     30%, and isn't out of breath or belting. A glass only hears a belted note in a tick that she paid
     6% for, and in which her pitch didn't move.
-11. Only `b` or `B` starts a belt, and outside one she's heard at the loudness that's set, for its
+    Only `b` or `B` starts a belt, and outside one she's heard at the loudness that's set, for its
     usual cost. That belts change nothing else is only tested.
-12. The glasses that break in one tick are billed in this order: empty flutes, empty coupes, empty
+11. The glasses that break in one tick are billed in this order: empty flutes, empty coupes, empty
     goblets, spills. A tick with a spill ends with no streak. That the tips and the streak then come
     out the same wherever the glasses stand is only tested, on shuffled ties.
 
@@ -135,7 +135,7 @@ These are only tested too:
   these after every tick of whole games.
 - That dares and belts change nothing else. Six games that ignore both, and three of random keys that
   never belt, give their recorded totals.
-- Rule 13. In five recorded games, two sums of the glasses that break and their ticks stay the same.
+- Rule 12. In five recorded games, two sums of the glasses that break and their ticks stay the same.
 - That a straw warns of every sip in a game. Only a single guest's countdown is proved.
 - In whole simulated games, a careful player can avoid every spill, and does far better than a
   careless one. On average she only makes a success if she goes for the dares.

@@ -270,7 +270,7 @@ pub fn Intermission.advance(edit self) {
     }
   }
 
-  // Glasses that break together are counted in the order that rule 12 in NOTES.md relies on.
+  // Glasses that break together are counted in the order that rule 11 in NOTES.md relies on.
   claim is_counted_fairly(old self, self)
 
   // Prizes and dares keep to rules 8 and 9 in NOTES.md, until the bell.
