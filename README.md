@@ -159,7 +159,8 @@ In src/, the rules know nothing about the screen:
 | intermission, app | One game, and the scenes around it |
 | view, the `_view` files, paint | The keys and the drawing |
 | drawing | Whether the terminal has taken the last frame |
-| sweep, band | The proofs of rule 5 and of the band's promise, which the game doesn't run |
+| band | How each note on the scale is rated, and the proof of what that promises |
+| sweep | The proof of rule 5, which the game doesn't run |
 | player.tests | The player that the screen's tests share |
 | belt.tests | Belts played at the keyboard, and a plain version of her breath |
 | ties.tests | Glasses that break in the same tick |

@@ -4,12 +4,11 @@ import ./admirers { choose_glass, is_fair_target }
 import ./bill { Item, last_turn, turn_of }
 import ./catering { load_tray }
 import ./dare { Dares }
-import ./glass { Glass, Kind, Risk, after_hearing, has_heard_once, is_retuned_fairly }
+import ./glass { Glass, Kind, after_hearing, has_heard_once, is_retuned_fairly }
 import ./glassware { Glassware }
 import ./guest { Guest }
 import ./lobby { Lane, Spot, Tick, last_tick }
-import ./pitch { Note, pitch_of }
-import ./voice { Loudness, Sound, Voice, after_tick, belts_fairly, slides_or_breathes, sound_of }
+import ./voice { Sound, Voice, after_tick, belts_fairly, slides_or_breathes, sound_of }
 
 // Distances along a lane, in columns.
 const glass_spacing = 11
@@ -92,32 +91,6 @@ pub fn Intermission.whole_glasses_in_view(self) -> List<Glass> {
   }
 
   found
-}
-
-pub spec fn is_drink_in_view(game: Intermission, id: Size) -> Bool {
-  glass = game.glassware.glasses[id]
-  game.is_in_view(id) and glass.sips_left > 0 and not glass.is_broken()
-}
-
-spec fn threat(game: Intermission, id: Size, note: Note) -> Risk {
-  loudness: Loudness = if game.voice.belt_ticks_left > 0 {
-    :fortissimo
-  } else {
-    game.voice.loudness
-  }
-
-  sound = Sound { pitch: 100 * note, loudness }
-  if is_drink_in_view(game, id) { game.glassware.glasses[id].risk_from(sound) } else { :still }
-}
-
-// The worst that holding this note, as loudly as she's singing now, would do to a full glass.
-pub fn Intermission.risk_at(self, note: Note) -> Risk {
-  claim every id in 0..@spots.size { Int(threat(self, id, note)) <= Int(result) }
-  claim result is :still or any id in 0..@spots.size { threat(self, id, note) == result }
-
-  sound = Sound { pitch: pitch_of(note), loudness: @voice.sung_loudness() }
-  full_glasses = @whole_glasses_in_view().filter(glass => not glass.is_empty())
-  full_glasses.map(glass => glass.risk_from(sound)).max_by(risk => Int(risk)) else :still
 }
 
 pub spec fn heard_by(before: Intermission, after: Intermission, id: Size) -> Sound? {

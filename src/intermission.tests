@@ -1,4 +1,5 @@
-import ./pitch { Note }
+import ./band { risk_at }
+import ./pitch { Note, pitch_of }
 
 fn Intermission.wait(edit self, ticks: Int) {
   for _ in 0..ticks { @advance() }
@@ -71,7 +72,7 @@ test "while she keeps to notes that aren't shown as dangerous, nothing spills" (
     ahead.tick = min(game.tick + 1, last_tick)
     ahead.let_guests_sip()
     is_safe =
-      game.voice.pitch == pitch_of(game.voice.aim) and ahead.risk_at(game.voice.aim) is not :breaks
+      game.voice.pitch == pitch_of(game.voice.aim) and risk_at(ahead, game.voice.aim) is not :breaks
     game.advance()
     if is_safe {
       expect game.glassware.bill.count(item => item.is_spill) == spills

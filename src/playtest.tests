@@ -1,5 +1,6 @@
 // Whole games, played in several styles, to check that the game rewards what it's about.
 import random
+import ./band { risk_at }
 import ./bill { Item }
 import ./dare_model { Model }
 import ./intermission { Intermission }
@@ -18,7 +19,7 @@ const ticks_per_decision = 10
 
 fn nearest_target(game: Intermission, style: Style) -> Note? {
   targets = game.whole_glasses_in_view().filter(glass => {
-    glass.is_empty() and (style is :greedy | :brassy or game.risk_at(glass.note) is not :breaks)
+    glass.is_empty() and (style is :greedy | :brassy or risk_at(game, glass.note) is not :breaks)
   })
 
   targets.map(glass => glass.note).min_by(note => (note - game.voice.aim).abs())

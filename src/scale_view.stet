@@ -1,5 +1,6 @@
 // The bottom of the screen: the scale, the soprano who slides along it, and her meters.
 import extra/tui { Frame }
+import ./band { risk_at }
 import ./glass { Glass, Risk }
 import ./intermission { Intermission }
 import ./lobby_view { wobble }
@@ -83,7 +84,7 @@ fn row_of(glass: Glass) -> Int {
   if glass.is_empty() { empty_row } else { full_row }
 }
 
-table band(risk: Risk) -> (Str, tui.Style) {
+table stripe(risk: Risk) -> (Str, tui.Style) {
   :still  => ("───", paint.safe)
   :rings  => ("~~~", paint.caution)
   :breaks => ("▓▓▓", paint.danger)
@@ -91,7 +92,7 @@ table band(risk: Risk) -> (Str, tui.Style) {
 
 fn draw_gaps(edit frame: Frame, game: Intermission) {
   for note in 0..=top_note {
-    (text, style) = band(game.risk_at(note))
+    (text, style) = stripe(risk_at(game, note))
     put_centered(edit frame, column_of(pitch_of(note)), gaps_row, text, style)
   }
 }

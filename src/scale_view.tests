@@ -56,7 +56,7 @@ test "the scale marks just the whole glasses in view, and the band shows each no
     expect notes_marked(picture, 15, 'Y') == empty.difference(dared)
     expect notes_marked(picture, 16, '▼') == full
     for note in 0..=24 {
-      (text, style) = match game.risk_at(note) {
+      (text, style) = match risk_at(game, note) {
         :still => ("───", paint.safe)
         :rings => ("~~~", paint.caution)
         :breaks => ("▓▓▓", paint.danger)
