@@ -156,7 +156,8 @@ In src/, the rules know nothing about the screen:
 | bill, glassware | Prices and tips, and the glasses together with their bill |
 | lobby, catering, guest | Where things are, what's on each tray, and who sips when |
 | dare, admirers | When a dare is due, how it ends and what it pays, and which glass it names |
-| intermission, app | One game, and the scenes around it |
+| intermission, trays | One game, and how its trays are laid out |
+| app | The scenes around a game |
 | view, the `_view` files, paint | The keys and the drawing |
 | drawing | Whether the terminal has taken the last frame |
 | band | How each note on the scale is rated, and the proof of what that promises |

@@ -1,4 +1,6 @@
 // One game: ninety seconds of trays crossing the lobby while the soprano sings.
+part trays
+
 import random { Rng }
 import ./admirers { choose_glass, is_fair_target }
 import ./bill { Item, last_turn, turn_of }
@@ -9,15 +11,6 @@ import ./glassware { Glassware }
 import ./guest { Guest }
 import ./lobby { Lane, Spot, Tick, last_tick }
 import ./voice { Sound, Voice, after_tick, belts_fairly, slides_or_breathes, sound_of }
-
-// Distances along a lane, in columns.
-const glass_spacing = 11
-const person_spacing = 9  // from a person to the nearest glass
-const head_start = 30     // The first trays are already in the lobby.
-const last_call = 35      // A tray that couldn't get this far before the bell stays in the kitchen.
-
-// Its glasses are those with ids from `first_glass` up to, but not including, `end_glass`.
-pub data Tray { first_glass: Size, end_glass: Size, waiter: Spot, guest: Guest }
 
 pub type Intermission {
   pub voice: Voice,
@@ -39,34 +32,6 @@ pub fn Intermission.new(seed: u64) -> Intermission {
 
 pub fn Intermission.without_trays(seed: u64) -> Intermission {
   Intermission { voice: Voice.new(), glassware: Glassware.new(), rng: random.new(seed) }
-}
-
-fn Intermission.line_up_trays(edit self, lane: Lane) {
-  first = -head_start
-  end = lane.columns_walked(last_tick) - last_call
-  var behind = first
-  while behind < end {
-    glasses = load_tray(edit @rng, (behind - first) * 100 / (end - first))
-    waiter = @add_tray(Spot { lane, behind }, glasses)
-    behind = waiter.behind + @rng.between(7, 14) + person_spacing
-  }
-}
-
-// Puts the first glass at `front`, with a guest ahead of it. Returns the waiter's spot, at the
-// back.
-pub fn Intermission.add_tray(edit self, front: Spot, glasses: [Glass]) -> Spot {
-  require not glasses.is_empty()
-
-  first_glass = @spots.size
-  for slot, glass in glasses {
-    _ = @glassware.add(glass)
-    @spots.push(front.moved_back(slot * glass_spacing))
-  }
-
-  guest = Guest.new(front.moved_back(-person_spacing))
-  waiter = @spots[@spots.size - 1].moved_back(person_spacing)
-  @trays.push(Tray { first_glass, end_glass: @spots.size, waiter, guest })
-  waiter
 }
 
 pub fn Intermission.is_over(self) -> Bool { @tick == last_tick }
