@@ -157,6 +157,7 @@ In src/, the rules know nothing about the screen:
 | lobby, catering, guest | Where things are, what's on each tray, and who sips when |
 | dare, admirers | When a dare is due, how it ends and what it pays, and which glass it names |
 | intermission, trays | One game, and how its trays are laid out |
+| rules | What the rules in NOTES.md ask of one tick, for the proofs |
 | app | The scenes around a game |
 | view, the `_view` files, paint | The keys and the drawing |
 | drawing | Whether the terminal has taken the last frame |

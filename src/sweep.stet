@@ -1,9 +1,10 @@
 // The proof that a sweep spares a still glass. The game doesn't run this module, which plays the
 // game's own ticks so that a claim can speak of many of them.
 import ./glass { Glass, Kind, has_heard_once, is_retuned_fairly, loudest_drive }
-import ./intermission { Intermission, heard_by }
+import ./intermission { Intermission }
 import ./lobby { last_tick }
 import ./pitch { Pitch, pitch_of }
+import ./rules { heard_by }
 import ./voice { Sound, Voice }
 
 pub table Direction | sign: Int {

@@ -4,11 +4,12 @@ import extra/tui { Frame }
 import ./app { App }
 import ./bill_view { draw_bill, items_per_page }
 import ./dare_view { draw_dare }
-import ./intermission { Intermission, follows_fairly }
+import ./intermission { Intermission }
 import ./lobby { clock_text, last_tick, tick_length, ticks_per_second }
 import ./lobby_view { draw_lobby }
 import ./paint { stage_columns, stage_rows }
 import ./program_view { draw_program }
+import ./rules { follows_fairly }
 import ./scale_view { draw_scale }
 import ./voice { Voice }
 
