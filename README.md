@@ -156,7 +156,7 @@ In src/, the rules know nothing about the screen:
 | bill, glassware | Prices and tips, and the glasses together with their bill |
 | lobby, catering, guest | Where things are, what's on each tray, and who sips when |
 | dare, admirers | When a dare is due, how it ends and what it pays, and which glass it names |
-| intermission, trays | One game, and how its trays are laid out |
+| intermission, trays, tick | One game, how its trays are laid out, and what happens in a tick |
 | rules | What the rules in NOTES.md ask of one tick, for the proofs |
 | app | The scenes around a game |
 | view, the `_view` files, paint | The keys and the drawing |

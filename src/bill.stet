@@ -26,16 +26,6 @@ table price_per_sip(kind: Kind) -> Int {
   :goblet => 5
 }
 
-// Glasses that break in the same tick are counted in turns, from 0 to `last_turn`.
-pub const last_turn = 3
-
-pub table turn_of(kind: Kind, is_spill: Bool) -> Int {
-  :flute  | false => 0
-  :coupe  | false => 1
-  :goblet | false => 2
-  _       | true  => last_turn
-}
-
 // One line of the bill, for one broken glass.
 pub type Item {
   pub readonly glass_id: Size,
