@@ -6,14 +6,11 @@ import ./admirers { choose_glass }
 import ./bill
 import ./catering { load_tray }
 import ./dare { Dares }
-import ./glass { Glass, Kind, after_hearing, has_heard_once, is_retuned_fairly }
+import ./glass { Glass, Kind, after_hearing, is_retuned_fairly }
 import ./glassware { Glassware }
 import ./guest { Guest }
 import ./lobby { Lane, Spot, Tick, last_tick }
-import ./rules {
-  has_faded, has_just_broken, heard_by, is_counted_fairly, is_dared_fairly, is_judged_fairly,
-  is_left_alone,
-}
+import ./rules
 import ./voice { Sound, Voice, after_tick, belts_fairly, slides_or_breathes }
 
 pub type Intermission {

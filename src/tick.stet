@@ -1,84 +1,46 @@
 // One tick of the game: the guests sip, she sings, the glasses ring, and the dare is judged.
 part of intermission
 
-// Lets one tick pass.
+// Lets one tick pass. The claims follow the rules in NOTES.md, and rules.stet spells them out. Rule
+// 4 is claimed in glassware.stet and rule 5 in sweep.stet, and rule 12 is only tested.
 pub fn Intermission.advance(edit self) {
+  // The clock moves on until the bell, and after that nothing changes.
   claim @spots == old @spots and @tick == min(old @tick + 1, last_tick)
+  claim if old @tick == last_tick {
+    @voice == old @voice and @glassware == old @glassware and @dares == old @dares
+  }
 
-  // Her voice gets one tick and nothing else, so it never jumps.
+  // Rule 1: only what a glass hears can break it, and then it stays broken.
+  claim if old @tick < last_tick { rules.is_rung_fairly(old self, self) }
+  claim rules.keeps_broken_glasses(old self, self)
+
+  // Rule 2: vibration fades.
+  claim if old @tick < last_tick { rules.fades_fairly(old self, self) }
+
+  // Rule 3: a sip raises a glass.
+  claim rules.is_sipped_fairly(old self, self)
+
+  // Rule 6: her voice gets one tick and nothing else, so it never jumps, and it costs breath.
   claim if old @tick < last_tick {
-    @voice == after_tick(old @voice)
-      and slides_or_breathes(old @voice, @voice)
-      and belts_fairly(old @voice, @voice, 1)
-  } else {
-    @voice == old @voice
+    @voice == after_tick(old @voice) and slides_or_breathes(old @voice, @voice)
   }
 
-  // No glass gains vibration unless she pays for it in breath.
-  claim every id in 0..@spots.size {
-    if @glassware.glasses[id].vibration > (old @glassware).glasses[id].vibration {
-      @voice.breath < (old @voice).breath
-    }
-  }
+  claim rules.is_paid_in_breath(old self, self)
 
-  // A glass's note changes only at a sip, which raises it.
-  claim every id in 0..@spots.size {
-    is_retuned_fairly((old @glassware).glasses[id], @glassware.glasses[id])
-  }
+  // Rule 7: nothing happens out of sight.
+  claim rules.spares_unseen_glasses(old self, self)
 
-  // Each glass hears exactly one tick of her voice if it's in view, and of silence if it isn't.
-  claim every id in 0..@spots.size {
-    if old @tick < last_tick {
-      has_heard_once(
-        (old @glassware).glasses[id],
-        @glassware.glasses[id],
-        heard_by(old self, self, id),
-      )
-    }
-  }
+  // Rule 8: a prize is paid just when it's earned.
+  claim if old @tick < last_tick { rules.is_judged_fairly(old self, self) }
 
-  // Nobody sips from a glass that's out of sight.
-  claim every id in 0..@spots.size {
-    @is_in_view(id) or @glassware.glasses[id].sips_left == (old @glassware).glasses[id].sips_left
-  }
+  // Rule 9: a dare is for a glass that could be broken alone.
+  claim if old @tick < last_tick { rules.is_dared_fairly(old self, self) }
 
-  // A broken glass stays as it was, and after the bell so do all the others, and the bill.
-  claim every id, glass in (old @glassware).glasses {
-    if glass.is_broken() { @glassware.glasses[id] == glass }
-  }
+  // Rule 10: a belt counts down, and is paid for.
+  claim if old @tick < last_tick { belts_fairly(old @voice, @voice, 1) }
 
-  claim if old @tick == last_tick { @glassware == old @glassware }
-
-  // Until the bell, a glass fades whenever she's silent or at least a whole tone from it.
-  claim every id in 0..@spots.size {
-    if old @tick < last_tick and is_left_alone(@glassware.glasses[id], @voice) {
-      has_faded((old @glassware).glasses[id], @glassware.glasses[id])
-    }
-  }
-
-  // A glass that's out of sight can't break.
-  claim every id in 0..@spots.size {
-    if not @is_in_view(id) {
-      @glassware.glasses[id].is_broken() == (old @glassware).glasses[id].is_broken()
-    }
-  }
-
-  // Glasses that break together are counted in the order that rule 11 in NOTES.md relies on.
-  claim is_counted_fairly(old self, self)
-
-  // Prizes and dares keep to rules 8 and 9 in NOTES.md, until the bell.
-  claim if old @tick < last_tick {
-    is_judged_fairly(old self, self) and is_dared_fairly(old self, self)
-  } else {
-    @dares == old @dares
-  }
-
-  // Without looking at those: she never loses a prize, and only gets one for a glass that breaks
-  // now.
-  claim @dares.winnings() >= (old @dares).winnings()
-  claim if @dares.winnings() > (old @dares).winnings() {
-    (old @dares).open is some(dare) and has_just_broken(old self, self, dare.glass_id)
-  }
+  // Rule 11: glasses that break together are counted in order.
+  claim rules.is_counted_fairly(old self, self)
 
   if @is_over() { return }
   @tick += 1
@@ -142,12 +104,12 @@ fn Intermission.ring_glasses(edit self, sound: Sound?) -> List<Size> {
   }
 
   claim @dares == old @dares
-  claim every id in result { has_just_broken(old self, self, id) }
+  claim every id in result { rules.has_just_broken(old self, self, id) }
   claim every id in 0..@spots.size {
-    if has_just_broken(old self, self, id) { result.has(id) }
+    if rules.has_just_broken(old self, self, id) { result.has(id) }
   }
 
-  claim is_counted_fairly(old self, self)
+  claim rules.is_counted_fairly(old self, self)
 
   var broken = List<Size>()
   for turn in 0..last_turn + 1 {
@@ -184,13 +146,13 @@ spec fn has_rung(
   items = after.glassware.bill
   after.spots.size == before.spots.size
     and items.size >= before.glassware.bill.size
-    and is_counted_fairly(before, after)
-    and (every id in broken { has_just_broken(before, after, id) })
+    and rules.is_counted_fairly(before, after)
+    and (every id in broken { rules.has_just_broken(before, after, id) })
     and (every at in before.glassware.bill.size..items.size {
       is_earlier(items[at].kind, items[at].is_spill, items[at].glass_id, turn, next_id)
     })
     and every id, glass in before.glassware.glasses {
-      (not has_just_broken(before, after, id) or broken.has(id))
+      (not rules.has_just_broken(before, after, id) or broken.has(id))
         and after.glassware.glasses[id]
           == if is_earlier(glass.kind, glass.sips_left > 0, id, turn, next_id) {
             after_hearing(glass, if before.is_in_view(id) { sound } else { none })
