@@ -1,6 +1,7 @@
 import ./glass { Glass, Kind }
 import ./lobby { Lane, Spot }
 import ./pitch { name_of }
+import ./staging { advance_to }
 
 const c4 = 0
 const e4 = 4
@@ -10,10 +11,6 @@ const d5 = 14
 const g_sharp5 = 20
 
 fn empty(kind: Kind, note: Int) -> Glass { Glass.new(kind, note, 0) }
-
-fn Intermission.wait_until(edit self, tick: Int) {
-  while @tick < tick { @advance() }
-}
 
 // Puts a glass on a tray of its own, which will be in that column of the gallery at that tick.
 fn Intermission.place(edit self, glass: Glass, column: Int, tick: Int) {
@@ -25,7 +22,7 @@ fn Intermission.place(edit self, glass: Glass, column: Int, tick: Int) {
 // Her pitch is C5, and the glasses come into view just as the first dare is due.
 fn game_with(glasses: [Glass]) -> Intermission {
   var game = Intermission.without_trays(1)
-  game.wait_until(124)
+  advance_to(edit game, 124)
   for glass in glasses { game.place(glass, 2, 125) }
   game
 }
@@ -102,7 +99,7 @@ test "the distance is from her pitch, even between two notes, and not from her a
 
 test "a glass is only dared once, even if it's still the farthest" {
   var game = game_with([empty(:coupe, e4), empty(:goblet, g_sharp5)])
-  game.wait_until(374)
+  advance_to(edit game, 374)
   expect game.dares.open is none
   game.advance()
   expect dared_note(game) == e4
@@ -111,12 +108,12 @@ test "a glass is only dared once, even if it's still the farthest" {
 test "a dare can be made at tick 2075 and won as the bell rings, but none at tick 2076" {
   tick = each(2075, 2076)
   var game = Intermission.without_trays(1)
-  game.wait_until(tick - 1)
+  advance_to(edit game, tick - 1)
   game.place(empty(:flute, 16), 10, tick)
-  game.wait_until(2227)
+  advance_to(edit game, 2227)
   game.voice.steer(4)
   game.voice.start_or_stop()
-  game.wait_until(2250)
+  advance_to(edit game, 2250)
   expect game.glassware.bill.map(item => item.tick) == [2250]
   expect game.dares.winnings() == if tick == 2075 { 40 } else { 0 }
 }
@@ -124,7 +121,7 @@ test "a dare can be made at tick 2075 and won as the bell rings, but none at tic
 // What she's dared to break at tick 125, as the dare's line gives it.
 fn terms_at_125(take game: Intermission) -> Text? {
   var later = game
-  later.wait_until(125)
+  advance_to(edit later, 125)
   glass = later.glassware.glasses[(try later.dares.open).glass_id]
   "{glass.kind.name} on {name_of(glass.note)}, at {glass.softest_to_break().mark}"
 }
@@ -156,7 +153,7 @@ test "a glass that comes in by a dare's last tick stops it, and one that comes l
     (126, Lane.foyer, 302, true),
   )
   var game = Intermission.without_trays(1)
-  game.wait_until(due - 1)
+  advance_to(edit game, due - 1)
   game.place(empty(:goblet, c4), 2, due)
   game.send_in(empty(:flute, c4), lane, arrival)
   game.advance()

@@ -2,12 +2,9 @@
 import extra/term_ui as ui
 import ./app { App }
 import ./glass { Glass, Kind }
-import ./lobby { tick_length }
 import ./player { Player, down, up }
 
 const c5 = 12
-
-fn Player.wait_ticks(edit self, ticks: Int) { @wait(tick_length * ticks) }
 
 fn Player.breath(self) -> Int { @app.game.voice.breath }
 
@@ -16,11 +13,11 @@ fn Player.readings(self) -> List<Int> { @app.game.glassware.glasses.map(glass =>
 test "a belt breaks a flute, a coupe and a goblet in one streak, and then she sings on at f" {
   var player = Player.with_glasses(Kind.all.map(kind => Glass.new(kind, c5, 0)))
   player.press("b")
-  player.wait_ticks(5)
+  player.wait(ticks: 5)
   expect player.app.game.glassware.bill.map(item => (item.kind, item.tick, item.tip))
     == [(:flute, 3, 10), (:coupe, 4, 30), (:goblet, 5, 60)]
   expect player.breath() == 700
-  player.wait_ticks(1)
+  player.wait(ticks: 1)
   expect player.breath() == 694
 }
 
@@ -31,7 +28,7 @@ test "a belt spills a flute a semitone away, shakes a coupe, and spares a goblet
     Glass.new(:goblet, c5 + 2, 3),
   ])
   player.press("b")
-  player.wait_ticks(5)
+  player.wait(ticks: 5)
   expect player.app.game.glassware.bill.map(item => (item.kind, item.tick, item.charge()))
     == [(:flute, 5, 81)]
   expect player.readings()[1..] == [53, 0]
@@ -40,22 +37,22 @@ test "a belt spills a flute a semitone away, shakes a coupe, and spares a goblet
 test "Space ends a belt, the rest of it costs nothing, and another Space has her singing at f" {
   var player = Player.with_one_glass(Glass.new(:goblet, c5, 0))
   player.press("b")
-  player.wait_ticks(2)
+  player.wait(ticks: 2)
   expect player.screen().contains("41/90") and player.breath() == 880
   player.press(" ")
-  player.wait_ticks(1)
+  player.wait(ticks: 1)
   expect player.screen().contains("39/90") and player.breath() == 898
   player.press(" ")
-  player.wait_ticks(1)
+  player.wait(ticks: 1)
   expect player.screen().contains("42/90") and player.breath() == 892
 }
 
 test "another b doesn't make a belt longer" {
   var player = Player.with_one_glass(Glass.new(:goblet, c5, 0))
   player.press("b")
-  player.wait_ticks(2)
+  player.wait(ticks: 2)
   player.press("b")
-  player.wait_ticks(4)
+  player.wait(ticks: 4)
   expect player.breath() == 694
 }
 
@@ -63,13 +60,13 @@ test "a belt after tick 295 wins the first dare, and one after tick 296 is too l
   (tick, news) = each((295, "Dare won!"), (296, "too late"))
   var player = Player.with_dare([Glass.new(:goblet, 16, 0)])
   player.press("x ")
-  player.wait_ticks(8)
+  player.wait(ticks: 8)
   player.press(" ")
-  while player.app.game.tick < tick { player.advance() }
+  player.wait_until(tick)
   expect player.readings() == [0]
   player.press("b")
   expect player.screen().contains("goblet on E5, at f,")
-  player.wait_ticks(5)
+  player.wait(ticks: 5)
   expect player.app.game.glassware.bill.map(item => item.tick) == [tick + 5]
   expect player.screen().contains(news)
 }
@@ -77,22 +74,22 @@ test "a belt after tick 295 wins the first dare, and one after tick 296 is too l
 test "a belt waits in a pause, where b does nothing" {
   var player = Player.new()
   player.press("b")
-  player.wait_ticks(2)
+  player.wait(ticks: 2)
   player.press("pb")
-  player.wait(1s)
+  player.wait(ticks: 25)
   player.press(each("p", " ", "\r"))
   expect player.app.game.voice.belt_ticks_left == 3 and player.breath() == 880
-  player.wait_ticks(4)
+  player.wait(ticks: 4)
   expect player.breath() == 694
 }
 
 test "a belt waits while the terminal is too small" {
   var player = Player.new()
   player.press("b")
-  player.wait_ticks(2)
+  player.wait(ticks: 2)
   player.session.resize((79, 24))
   expect player.screen().contains("needs a terminal")
-  player.wait(1s)
+  player.wait(ticks: 25)
   player.session.resize((80, 24))
   expect player.screen().contains("Bell in") and player.app.game.voice.belt_ticks_left == 3
 }
@@ -100,13 +97,13 @@ test "a belt waits while the terminal is too small" {
 test "b does nothing on the bill, and a belt doesn't carry into a new game" {
   var player = Player.new()
   player.press("b")
-  player.wait_ticks(2)
+  player.wait(ticks: 2)
   player.press("pbq")
   bill = player.screen()
   player.press("b")
   expect player.screen() == bill
   player.press(each("r", "\r"))
-  player.wait_ticks(1)
+  player.wait(ticks: 1)
   expect player.app.game.voice.activity is :breathing and player.breath() == 1000
 }
 
@@ -120,7 +117,7 @@ test "b does nothing on the opening screen, in a pause or on a terminal that's t
   expect player.screen() == before
   player.session.resize((80, 24))
   player.press("\r")
-  player.wait_ticks(1)
+  player.wait(ticks: 1)
   expect player.app.game.voice.activity is :breathing and player.breath() == 1000
 }
 
@@ -203,11 +200,11 @@ test "in a belt she and the band are drawn as at ff, and the meter shows what's 
   for _ in 0..5 {
     expect player.band_at_c5() == '▓' and player.screen().contains("♪ ♪ ♪ ♪ (>O<) ♪ ♪ ♪ ♪")
     expect player.screen().contains(" belting! ") and player.screen().contains("[mf]")
-    player.wait_ticks(1)
+    player.wait(ticks: 1)
   }
 
   expect player.band_at_c5() == '~' and player.screen().contains(" singing ")
-  player.wait_ticks(1)
+  player.wait(ticks: 1)
   expect player.breath() == 696
 }
 

@@ -22,7 +22,7 @@ fn after_breaking(glasses: [Glass]) -> Player {
   }
 
   player.press("{up} ")
-  for _ in 0..25 { player.advance() }
+  player.wait_until(25)
   player.press("q")
   player
 }
@@ -189,7 +189,7 @@ test "the longest description keeps the columns in line" {
 
 test "a dared glass that breaks too late has an ordinary line" {
   var player = Player.with_dare([Glass.new(:flute, 16, 0)])
-  player.wait(6120ms)
+  player.wait_until(278)  // Sliding to the flute and breaking it takes 23 ticks.
   player.shatter(16)
   player.press("q")
   expect player.app.game.tick == 301 and page_of(edit player) == ["1 0:12 E5 Empty flute 3 · · 10"]
@@ -199,7 +199,7 @@ test "a dared glass that breaks too late has an ordinary line" {
 test "if the dared glass and another break in the same tick, each has an ordinary line" {
   var player = Player.with_dare([Glass.new(:flute, 16, 0)])
   player.bring(Glass.new(:flute, 16, 0))
-  player.wait(2080ms)
+  player.wait_until(177)
   player.shatter(16)
   player.press("q")
   expect player.app.game.glassware.bill.map(item => item.tick) == [200, 200]
@@ -213,14 +213,14 @@ test "the foot counts the dares, even one that's still open, and a new game star
   for round, note in [0, 4, 8, 12, 16, 20, 24] {
     if round > 0 { player.bring(Glass.new(:flute, note, 0)) }
     while player.app.game.dares.open is none { player.advance() }
-    if round == 5 { player.wait(7s) }
+    if round == 5 { player.wait(ticks: 175) }
     player.shatter(note)
     player.press(" ")
   }
 
   made = each(7, 8)
   if made == 8 { player.bring(Glass.new(:flute, 0, 0)) }
-  player.wait(3s)
+  player.wait(ticks: 75)
   player.press("q")
   expect foot_of(edit player)[1].starts_with("Dares won: 6 of {made}, for 420 crowns ")
 
@@ -230,7 +230,7 @@ test "the foot counts the dares, even one that's still open, and a new game star
 
 test "a bill that's asked for before the first dare counts none" {
   var player = Player.new()
-  player.wait(2s)
+  player.wait(ticks: 50)
   player.press("q")
   expect foot_of(edit player)[1] == "Dares won: 0 of 0, for 0 crowns Less charges 0"
 }

@@ -22,7 +22,7 @@ test "the seconds are rounded up, and for 50 ticks after the last the line says 
   for _ in 125..400 {
     line = line_of(edit player)
     endings.push(line.cut_text("crowns. ").1 else line)
-    player.wait(40ms)
+    player.wait(ticks: 1)
   }
 
   countdown = [7, 6, 5, 4, 3, 2].flat_map(seconds => List.filled(25, "{seconds} seconds left"))
@@ -34,18 +34,18 @@ test "the seconds are rounded up, and for 50 ticks after the last the line says 
 test "the line says what she won, and the next dare is for more" {
   var player = Player.with_dare([Glass.new(:coupe, 4, 0), Glass.new(:flute, 16, 0)])
   player.shatter(4)
-  player.wait(1960ms)
+  player.wait(ticks: 49)
   expect line_of(edit player) == "Dare won! The prize is 40 crowns."
-  player.wait(40ms)
+  player.wait(ticks: 1)
   expect line_of(edit player) == ""
-  player.wait(1s)
+  player.wait(ticks: 25)
   expect line_of(edit player) == "♥ Dare: just the flute on E5, at p, for 60 crowns. 7 seconds left"
 }
 
 test "another glass may break in tick 150, but in tick 151 it loses the dare and the hearts go" {
   (tick, hearts) = each((150, 3), (151, 0))
   var player = Player.with_dare([Glass.new(:coupe, 4, 0), Glass.new(:flute, 12, 0)])
-  player.wait(40ms * (tick - 125 - 17))
+  player.wait_until(tick - 17)  // The flute takes 17 ticks to break.
   player.shatter(12)
   expect player.app.game.tick == tick and player.screen().count("♥") == hearts
   expect (line_of(edit player) == "Dare lost: another glass broke.") == (tick == 151)
@@ -53,17 +53,17 @@ test "another glass may break in tick 150, but in tick 151 it loses the dare and
 
 test "a dare's clock stops in a pause and on a small terminal, and she can still win in tick 300" {
   var player = Player.with_dare([Glass.new(:flute, 16, 0)])
-  player.wait(3s)
+  player.wait_until(200)
   player.press("p")
-  player.wait(60s)
+  player.wait(ticks: 1500)
   player.press("p")
   player.session.resize((79, 24))
   expect player.screen().contains("needs a terminal")
-  player.wait(10s)
+  player.wait(ticks: 250)
   player.session.resize((80, 24))
   expect line_of(edit player).ends_with("4 seconds left") and player.app.game.tick == 200
 
-  player.wait(3080ms)
+  player.wait_until(277)  // Sliding to the flute and breaking it takes 23 ticks.
   player.shatter(16)
   expect player.app.game.tick == 300 and line_of(edit player).starts_with("Dare won!")
 }
@@ -74,7 +74,7 @@ test "the heart on the scale has its own glass's wobble, even among other glasse
   player.press("{up}zz ")
   while player.app.game.dares.open is not none {
     marks.push(player.picture().text_around(16, 15, 4).trim())
-    player.wait(40ms)
+    player.wait(ticks: 1)
   }
 
   marks.dedup()
@@ -130,7 +130,7 @@ test "a neighbor's wider wobble hides neither the heart nor its wobble" {
   var player = Player.with_dare([Glass.new(:coupe, 4, 0)])
   player.bring(Glass.new(:flute, 5, 0))
   player.press("{up}zz\x1b[C ")
-  player.wait(840ms)
+  player.wait(ticks: 21)
   expect player.picture().text_around(16, 15, 6) == "     (♥)(Y)))"
 }
 

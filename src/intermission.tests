@@ -1,9 +1,6 @@
 import ./band { risk_at }
 import ./pitch { Note, pitch_of }
-
-fn Intermission.wait(edit self, ticks: Int) {
-  for _ in 0..ticks { @advance() }
-}
+import ./staging { advance_to }
 
 fn Intermission.hold_loudly(edit self, note: Note) {
   @voice.steer(i8(note - @voice.aim))
@@ -32,7 +29,7 @@ test "taking a breath ends the streak" {
   var game = Intermission.new(1)
   target = game.glassware.glasses.first_where(glass => glass.is_empty()) else panic("no target")
   game.hold_loudly(target.note)
-  game.wait(75)
+  advance_to(edit game, 75)
   expect game.glassware.streak == 1
   game.voice.start_or_stop()
   game.advance()
@@ -54,15 +51,15 @@ test "every glass comes into view, silence breaks none, and the bell rings at 90
 
 test "nothing happens after the bell" {
   var game = Intermission.new(1)
-  game.wait(last_tick)
+  advance_to(edit game, last_tick)
   game.hold_loudly(12)
-  game.wait(100)
+  for _ in 0..100 { game.advance() }
   expect game.voice.breath == 1000 and game.tick == last_tick
 }
 
 test "while she keeps to notes that aren't shown as dangerous, nothing spills" (seed: u64) {
   var game = Intermission.new(seed), rng = random.new(seed)
-  game.wait(rng.below(last_tick))
+  advance_to(edit game, rng.below(last_tick))
   game.hold_loudly(rng.between(0, 24))
   for _ in 0..100 {
     spills = game.glassware.bill.count(item => item.is_spill)

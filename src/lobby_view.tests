@@ -41,7 +41,7 @@ test "a glass's mark climbs to within one tick of its limit, and then it shatter
   while player.app.game.glassware.bill.is_empty() {
     center = player.app.game.spots[0].column(player.app.game.tick)
     marks.push(player.picture().text_around(center, 6, 2))
-    player.wait(40ms)
+    player.wait(ticks: 1)
   }
 
   expect marks[0] == " 0/{limit_of(kind)}" and marks.is_sorted() and marks.last() == last_mark

@@ -5,7 +5,8 @@ import extra/tui { Color, Frame }
 import ./app { App }
 import ./glass { Glass }
 import ./intermission { Intermission }
-import ./lobby { Lane, Spot, tick_length }
+import ./lobby { Lane, Spot, Tick, tick_length }
+import ./staging { advance_to }
 import ./view { show }
 
 pub const up = "\x1b[A"
@@ -63,7 +64,7 @@ pub fn Player.with_glasses(glasses: [Glass]) -> Player {
 pub fn Player.with_dare(glasses: [Glass]) -> Player {
   var player = Player.new()
   player.app.game = Intermission.without_trays(1)
-  for _ in 0..124 { player.advance() }
+  advance_to(edit player.app.game, 124)
   for glass in glasses { player.bring(glass) }
   player.advance()
   player
@@ -124,12 +125,16 @@ pub fn Player.press(edit self, keys: Str) {
 // move, so use `wait` where the time of the bell matters.
 pub fn Player.advance(edit self) { @app.advance(now: 0s) }
 
-pub fn Player.wait(edit self, time: Duration) {
-  for _ in 0..time.ms() / tick_length.ms() {
+// Runs the view's timer this many times, and draws each frame. The game only moves if it's being
+// played. There are 25 ticks in a second.
+pub fn Player.wait(edit self, ticks: Int) {
+  for _ in 0..ticks {
     @session.advance(tick_length)
     _ = @screen()
   }
 }
+
+pub fn Player.wait_until(edit self, tick: Tick) { @wait(ticks: tick - @app.game.tick) }
 
 // Returns the column of the first `mark` in that row of the screen.
 pub fn Player.column_of(edit self, mark: Char, row: Size) -> Int? {

@@ -35,7 +35,7 @@ test "the wobble on the scale and in the lobby widens at each quarter of the lim
     expect in_lobby.count("(") == width and in_lobby.count(")") == width
 
     if width == 3 and game.voice.activity is :singing { player.press(" ") }
-    player.wait(40ms)
+    player.wait(ticks: 1)
   }
 
   widths.dedup()
@@ -102,18 +102,18 @@ test "each coming sip's arrow points to its new note, even where two arrows over
   game = Intermission.without_trays(1)
   _ = game.add_tray(Spot { lane: :gallery, behind: -30 }, [Glass.new(:coupe, first, 2)])
   _ = game.add_tray(Spot { lane: :foyer, behind: -30 }, [Glass.new(:goblet, second, 2)])
-  player.wait(1s)
+  player.wait(ticks: 25)
   expect notes_marked(player.picture(), 16, '»') == Set.of([14, 15])
-  player.wait(1s)
+  player.wait(ticks: 25)
   expect notes_marked(player.picture(), 16, '▼') == Set.of([14, 15])
 }
 
 test "a sip's arrow points to where the glass's mark then appears, in that mark's color" {
   sips = each(1..=3)
   var player = Player.with_one_glass(Glass.new(each(Kind.all), 12, sips))
-  player.wait(1s)
+  player.wait(ticks: 25)
   before = player.picture()
-  player.wait(1s)
+  player.wait(ticks: 25)
   after = player.picture()
 
   (mark, row) = if sips == 1 { ('Y', 15) } else { ('▼', 16) }

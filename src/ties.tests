@@ -28,7 +28,7 @@ test "an empty goblet that breaks with a full one gets her streak of four, which
   expect player.app.game.glassware.streak == 4
   player.bring_in_either_order(Glass.new(:goblet, c5, 0), Glass.new(:goblet, c5, 1))
   player.press("b")
-  player.wait(200ms)
+  player.wait(ticks: 5)
   expect player.items()[4..] == [(:goblet, 100, 5), (:goblet, 0, 70)]
   expect player.app.game.glassware.streak == 0
 }
@@ -40,7 +40,7 @@ test "a flute is counted before a goblet that breaks with it" {
     ringing_at(Glass.new(:goblet, c5, 0), 89),
   )
   player.press(" ")
-  player.wait(40ms)
+  player.wait(ticks: 1)
   expect player.items() == [(:flute, 10, 3), (:goblet, 40, 5)]
   expect player.app.game.glassware.streak == 2
 }

@@ -1,5 +1,6 @@
 import ./pitch { name_of }
 import ./player { Player, down, left, right, shift_left, shift_right, up }
+import ./staging { advance_to }
 
 test "the keys steer her aim and her loudness" {
   var player = Player.new()
@@ -18,17 +19,17 @@ test "each steering key moves her aim by its own step" {
 test "she moves along the scale once she sings" {
   var player = Player.new()
   player.press("x")
-  player.wait(1s)
+  player.wait(ticks: 25)
   expect player.column_of('▲', 19) == 40 and player.column_of('△', 19) == 52
   player.press(" ")
-  player.wait(1s)
+  player.wait(ticks: 25)
   expect player.column_of('▲', 19) == 52 and player.screen().contains("singing")
 }
 
 test "a long note leaves her out of breath" {
   var player = Player.new()
   player.press("{up} ")
-  player.wait(5s)
+  player.wait(ticks: 125)
   expect player.screen().contains("out of breath!")
 }
 
@@ -44,7 +45,7 @@ test "a glass's wobble widens until it shatters" {
   player.press("{right}{right} ")
   while player.app.game.glassware.bill.is_empty() {
     widths.push(player.screen().lines()[2].count(")"))
-    player.wait(tick_length)
+    player.wait(ticks: 1)
   }
 
   widths.dedup()
@@ -55,7 +56,7 @@ test "a glass's wobble widens until it shatters" {
 test "a spill shocks the waiter and costs money" {
   var player = Player.with_two_trays()
   player.press("z{left}{left} ")
-  player.wait(2s)
+  player.wait(ticks: 50)
   expect player.screen().contains("EEK! -71") and player.screen().contains("(O□O)")
   expect player.screen().contains("-71 crowns")
 }
@@ -73,11 +74,11 @@ test "the scale marks each glass in view, and the red band widens as she gets lo
 
 test "a straw and an arrow warn of a sip, which then moves the glass and the gaps" {
   var player = Player.with_two_trays()
-  player.wait(1s)
+  player.wait(ticks: 25)
   lines = player.screen().lines()
   expect lines[1].contains("╭──────") and lines[16].contains("▼··▼··»··»")
   expect lines[17].starts_with("   ────────────~~~▓▓▓▓▓▓~~~──────")
-  player.wait(1s)
+  player.wait(ticks: 25)
   expect player.screen().lines()[5].contains("G#4") and not player.screen().contains("»")
   expect player.screen().lines()[17].starts_with("   ──────────────────~~~▓▓▓~~~───")
 }
@@ -85,9 +86,9 @@ test "a straw and an arrow warn of a sip, which then moves the glass and the gap
 test "the bill itemizes an empty glass and a spill, and adds them up" {
   var player = Player.with_two_trays()
   player.press("{right}{right} ")
-  player.wait(1400ms)
+  player.wait(ticks: 35)
   player.press("zz{right}")
-  player.wait(2400ms)
+  player.wait(ticks: 60)
   player.press("q")
   lines = player.screen().lines().map(line => line.words().list().join(" "))
   expect lines[4] == "1 0:01 D5 Empty coupe 4 · · 15"
@@ -129,10 +130,10 @@ test "singing keys don't dismiss the bill, r replays the trays, and Enter brings
 test "a pause stops the game and shows the program" {
   var player = Player.new()
   player.press(" ")
-  player.wait(1s)
+  player.wait(ticks: 25)
   before = player.screen()
   player.press("p{right}")
-  player.wait(5s)
+  player.wait(ticks: 125)
   expect player.screen().contains("Tap to sing")
   player.press("p")
   expect player.screen() == before
@@ -141,7 +142,7 @@ test "a pause stops the game and shows the program" {
 test "q asks for the bill during a pause too" {
   var player = Player.with_two_trays()
   player.press("{right}{right} ")
-  player.wait(2s)
+  player.wait(ticks: 50)
   player.press("pq")
   expect player.screen().contains("Empty coupe") and not player.session.has_quit()
 }
@@ -149,10 +150,10 @@ test "q asks for the bill during a pause too" {
 test "the game waits while the terminal is too small" {
   var player = Player.new()
   player.press(" ")
-  player.wait(1s)
+  player.wait(ticks: 25)
   before = player.screen()
   player.session.resize(each((79, 24), (80, 23)))
-  player.wait(5s)
+  player.wait(ticks: 125)
   expect player.screen().contains("needs a terminal of 80x24")
   player.session.resize((80, 24))
   expect player.screen() == before
@@ -160,7 +161,7 @@ test "the game waits while the terminal is too small" {
 
 test "a larger terminal shows the same stage, whole and in the middle" {
   var player = Player.new()
-  player.wait(1s)
+  player.wait(ticks: 25)
   stage = player.picture()
   (size, left_margin, top_margin) = each(((81, 25), 0, 0), ((120, 24), 20, 0), ((200, 60), 60, 18))
   player.session.resize(size)
@@ -193,7 +194,7 @@ test "any keys can be pressed on a screen of any size" (choices: List<u8>, colum
   for choice in choices {
     events = player.session.active_events()
     player.session.send_event(events[choice % events.size])
-    player.wait(tick_length)
+    player.wait(ticks: 1)
   }
 
   player.session.resize((Int(columns), Int(rows)))
@@ -203,7 +204,7 @@ test "any keys can be pressed on a screen of any size" (choices: List<u8>, colum
 test "a clean performance ends in profit, with a kind review" {
   var player = Player.with_two_trays()
   player.press("{right}{right} ")
-  player.wait(2s)
+  player.wait(ticks: 50)
   player.press("q")
   last_line = player.screen().lines()[20].words().list().join(" ")
   expect last_line == "A promising little tinkle. Madame takes home 11"
@@ -262,7 +263,7 @@ fn Player.play_to_the_bell(edit self) {
     @advance()
   }
 
-  @wait(tick_length)
+  @wait(ticks: 1)
   expect @screen().contains("Bill for breakages")
 }
 
@@ -316,7 +317,7 @@ test "whatever happens around the bell, q quits from a bill unless it came unask
 ) {
   set_time_limit(120s)
   var player = Player.with_glasses([]), now = 0s, safe_until = 0s
-  while player.app.game.tick < last_tick - 1 { player.advance() }
+  advance_to(edit player.app.game, last_tick - 1)
   for step in steps {
     was_bill = player.app.scene is :bill(_)
     is_small = player.screen().contains("needs a terminal")
