@@ -1,7 +1,7 @@
 import ./glass { Glass, Kind }
-import ./lobby { Lane, Spot }
+import ./lobby { Lane, Spot, Tick }
 import ./pitch { name_of }
-import ./staging { advance_to }
+import ./staging { advance_to, lobby_before_dare, lobby_with, lobby_with_dare, place }
 
 const c4 = 0
 const e4 = 4
@@ -12,30 +12,11 @@ const g_sharp5 = 20
 
 fn empty(kind: Kind, note: Int) -> Glass { Glass.new(kind, note, 0) }
 
-// Puts a glass on a tray of its own, which will be in that column of the gallery at that tick.
-fn Intermission.place(edit self, glass: Glass, column: Int, tick: Int) {
-  _ = @add_tray(Spot { lane: :gallery, behind: Lane.gallery.columns_walked(tick) - column }, [
-    glass,
-  ])
-}
-
-// Her pitch is C5, and the glasses come into view just as the first dare is due.
-fn game_with(glasses: [Glass]) -> Intermission {
-  var game = Intermission.without_trays(1)
-  advance_to(edit game, 124)
-  for glass in glasses { game.place(glass, 2, 125) }
-  game
-}
-
 fn dared_note(game: Intermission) -> Int? {
   game.dares.open.map(dare => Int(game.glassware.glasses[dare.glass_id].note))
 }
 
-fn first_dare(glasses: [Glass]) -> Int? {
-  var game = game_with(glasses)
-  game.advance()
-  dared_note(game)
-}
+fn first_dare(glasses: [Glass]) -> Int? { dared_note(lobby_with_dare(glasses)) }
 
 test first_dare {
   []                                      => none
@@ -54,28 +35,28 @@ test first_dare {
 
 test "a glass isn't dared unless it's in view now, and still will be in the last tick" {
   (column, tick, note) = each((1, 125, e4), (2, 125, g_sharp5), (77, 300, g_sharp5), (78, 300, e4))
-  var game = game_with([empty(:flute, d5), empty(:coupe, e4)])
-  game.place(empty(:goblet, g_sharp5), column, tick)
+  var game = lobby_before_dare([empty(:flute, d5), empty(:coupe, e4)])
+  place(edit game, [empty(:goblet, g_sharp5)], column, tick: tick)
   game.advance()
   expect dared_note(game) == note
 }
 
 test "a neighbor in a doorway stops a dare if it's coming in, and not if it has gone out" {
   (column, is_dared) = each((1, false), (77, false), (78, true))
-  var game = game_with([empty(:goblet, g4)])
-  game.place(Glass.new(:flute, g4, 1), column, 125)
+  var game = lobby_before_dare([empty(:goblet, g4)])
+  place(edit game, [Glass.new(:flute, g4, 1)], column, tick: 125)
   game.advance()
   expect dared_note(game) == if is_dared { g4 } else { none }
 }
 
 test "a glass is judged at the note that it has now, and the dare stands if a sip then spoils it" {
-  var game = game_with([empty(:goblet, g4), Glass.new(:coupe, g4 - 2, 2)])
+  var game = lobby_before_dare([empty(:goblet, g4), Glass.new(:coupe, g4 - 2, 2)])
   while game.glassware.glasses[1].note != g4 { game.advance() }
   expect game.dares.open?.made_at == 125
 }
 
 test "a glass is dared in the very tick that a sip clears its note" {
-  var game = game_with([empty(:goblet, g4), Glass.new(:flute, g_sharp4, 2)])
+  var game = lobby_before_dare([empty(:goblet, g4), Glass.new(:flute, g_sharp4, 2)])
   while game.glassware.glasses[1].note == g_sharp4 {
     expect game.dares.open is none
     game.advance()
@@ -85,12 +66,12 @@ test "a glass is dared in the very tick that a sip clears its note" {
 }
 
 test "the distance is from her pitch, even between two notes, and not from her aim" {
-  var game = game_with([empty(:flute, 16)])
+  var game = lobby_before_dare([empty(:flute, 16)])
   game.voice.steer(-12)
   game.advance()
   expect dared_note(game) == 16
 
-  game = game_with([empty(:flute, 16)])
+  game = lobby_before_dare([empty(:flute, 16)])
   game.voice.steer(12)
   game.voice.start_or_stop()
   game.advance()
@@ -98,7 +79,7 @@ test "the distance is from her pitch, even between two notes, and not from her a
 }
 
 test "a glass is only dared once, even if it's still the farthest" {
-  var game = game_with([empty(:coupe, e4), empty(:goblet, g_sharp5)])
+  var game = lobby_before_dare([empty(:coupe, e4), empty(:goblet, g_sharp5)])
   advance_to(edit game, 374)
   expect game.dares.open is none
   game.advance()
@@ -107,9 +88,7 @@ test "a glass is only dared once, even if it's still the farthest" {
 
 test "a dare can be made at tick 2075 and won as the bell rings, but none at tick 2076" {
   tick = each(2075, 2076)
-  var game = Intermission.without_trays(1)
-  advance_to(edit game, tick - 1)
-  game.place(empty(:flute, 16), 10, tick)
+  var game = lobby_with([empty(:flute, 16)], tick: tick - 1)
   advance_to(edit game, 2227)
   game.voice.steer(4)
   game.voice.start_or_stop()
@@ -134,12 +113,9 @@ test first_terms {
   1   => "coupe on A5, at mf"
 }
 
-// Puts a glass on a tray of its own, which is first in view at that tick. The lane has to take a
-// step in it.
-fn Intermission.send_in(edit self, glass: Glass, lane: Lane, tick: Int) {
-  spot = Spot { lane, behind: lane.columns_walked(tick) - 2 }
-  expect spot.is_in_view(tick) and not spot.is_in_view(tick - 1)
-  _ = @add_tray(spot, [glass])
+// Column 2 is the first in view, but a glass only reaches it in a tick when its lane takes a step.
+fn comes_in_at(spot: Spot, tick: Tick) -> Bool {
+  spot.is_in_view(tick) and not spot.is_in_view(tick - 1)
 }
 
 // Neither lane takes a step in tick 300 or 301, so the exact edge is tried with later dares.
@@ -152,18 +128,18 @@ test "a glass that comes in by a dare's last tick stops it, and one that comes l
     (127, Lane.foyer, 302, false),
     (126, Lane.foyer, 302, true),
   )
-  var game = Intermission.without_trays(1)
-  advance_to(edit game, due - 1)
-  game.place(empty(:goblet, c4), 2, due)
-  game.send_in(empty(:flute, c4), lane, arrival)
+  var game = lobby_with([empty(:goblet, c4)], tick: due - 1)
+  place(edit game, [empty(:flute, c4)], column: 2, lane: lane, tick: arrival)
+  expect comes_in_at(game.spots[1], arrival)
   game.advance()
   expect dared_note(game) == if is_dared { c4 } else { none }
 }
 
 // A drink that's a semitone above the empty glass comes in at tick 140.
 fn terms_before_drink(empty_kind: Kind, full_kind: Kind) -> Text? {
-  var game = game_with([empty(empty_kind, c4)])
-  game.send_in(Glass.new(full_kind, c4 + 1, 3), :gallery, 140)
+  var game = lobby_before_dare([empty(empty_kind, c4)])
+  place(edit game, [Glass.new(full_kind, c4 + 1, 3)], column: 2, tick: 140)
+  expect comes_in_at(game.spots[1], 140)
   terms_at_125(game)
 }
 

@@ -3,6 +3,7 @@ import extra/term_ui as ui
 import ./app { App }
 import ./glass { Glass, Kind }
 import ./player { Player, down, up }
+import ./staging { lobby_with, lobby_with_dare }
 
 const c5 = 12
 
@@ -11,7 +12,7 @@ fn Player.breath(self) -> Int { @app.game.voice.breath }
 fn Player.readings(self) -> List<Int> { @app.game.glassware.glasses.map(glass => glass.reading()) }
 
 test "a belt breaks a flute, a coupe and a goblet in one streak, and then she sings on at f" {
-  var player = Player.with_glasses(Kind.all.map(kind => Glass.new(kind, c5, 0)))
+  var player = Player.playing(lobby_with(Kind.all.map(kind => Glass.new(kind, c5, 0))))
   player.press("b")
   player.wait(ticks: 5)
   expect player.app.game.glassware.bill.map(item => (item.kind, item.tick, item.tip))
@@ -22,11 +23,11 @@ test "a belt breaks a flute, a coupe and a goblet in one streak, and then she si
 }
 
 test "a belt spills a flute a semitone away, shakes a coupe, and spares a goblet a tone away" {
-  var player = Player.with_glasses([
+  var player = Player.playing(lobby_with([
     Glass.new(:flute, c5 + 1, 2),
     Glass.new(:coupe, c5 - 1, 3),
     Glass.new(:goblet, c5 + 2, 3),
-  ])
+  ]))
   player.press("b")
   player.wait(ticks: 5)
   expect player.app.game.glassware.bill.map(item => (item.kind, item.tick, item.charge()))
@@ -35,7 +36,7 @@ test "a belt spills a flute a semitone away, shakes a coupe, and spares a goblet
 }
 
 test "Space ends a belt, the rest of it costs nothing, and another Space has her singing at f" {
-  var player = Player.with_one_glass(Glass.new(:goblet, c5, 0))
+  var player = Player.playing(lobby_with([Glass.new(:goblet, c5, 0)]))
   player.press("b")
   player.wait(ticks: 2)
   expect player.screen().contains("41/90") and player.breath() == 880
@@ -48,7 +49,7 @@ test "Space ends a belt, the rest of it costs nothing, and another Space has her
 }
 
 test "another b doesn't make a belt longer" {
-  var player = Player.with_one_glass(Glass.new(:goblet, c5, 0))
+  var player = Player.playing(lobby_with([Glass.new(:goblet, c5, 0)]))
   player.press("b")
   player.wait(ticks: 2)
   player.press("b")
@@ -58,7 +59,7 @@ test "another b doesn't make a belt longer" {
 
 test "a belt after tick 295 wins the first dare, and one after tick 296 is too late" {
   (tick, news) = each((295, "Dare won!"), (296, "too late"))
-  var player = Player.with_dare([Glass.new(:goblet, 16, 0)])
+  var player = Player.playing(lobby_with_dare([Glass.new(:goblet, 16, 0)]))
   player.press("x ")
   player.wait(ticks: 8)
   player.press(" ")
@@ -191,7 +192,7 @@ test "whatever keys are pressed, her breath follows a plain model" (steps: [Step
 fn Player.band_at_c5(edit self) -> Char { @picture().cell(40, 17).symbol }
 
 test "in a belt she and the band are drawn as at ff, and the meter shows what's set" {
-  var player = Player.with_one_glass(Glass.new(:goblet, c5 + 1, 3))
+  var player = Player.playing(lobby_with([Glass.new(:goblet, c5 + 1, 3)]))
   player.press("{down}{down}")
   expect player.band_at_c5() == '~'
   player.press("b")

@@ -1,8 +1,7 @@
 // These compare the bill that the player reads with the glasses that broke, and not with its items.
 import ./glass { Glass }
-import ./intermission { Intermission }
-import ./lobby { Spot }
 import ./player { Player, down, up }
+import ./staging { lobby_with, lobby_with_dare }
 
 const page_up = "\x1b[5~"
 const page_down = "\x1b[6~"
@@ -15,12 +14,7 @@ fn page_of(edit player: Player) -> List<Text> {
 
 // Breaks all of these glasses, which ring at C5, in one breath, and asks for the bill.
 fn after_breaking(glasses: [Glass]) -> Player {
-  var player = Player.new()
-  player.app.game = Intermission.without_trays(1)
-  for glass in glasses {
-    _ = player.app.game.add_tray(Spot { lane: :gallery, behind: -30 }, [glass])
-  }
-
+  var player = Player.playing(lobby_with(glasses))
   player.press("{up} ")
   player.wait_until(25)
   player.press("q")
@@ -160,7 +154,7 @@ fn foot_of(edit player: Player) -> List<Text> {
 }
 
 test "a prize goes into her purse at once, and onto its glass's line, and no streak multiplies it" {
-  var player = Player.with_dare([Glass.new(:flute, 12, 0), Glass.new(:coupe, 4, 0)])
+  var player = Player.playing(lobby_with_dare([Glass.new(:flute, 12, 0), Glass.new(:coupe, 4, 0)]))
   player.shatter(12)
   expect player.screen().lines()[0].contains(" 7 crowns")
   player.shatter(4)
@@ -176,8 +170,9 @@ test "a prize goes into her purse at once, and onto its glass's line, and no str
 }
 
 test "the longest description keeps the columns in line" {
-  var player =
-    Player.with_dare(List.filled(4, Glass.new(:flute, 12, 0)) + [Glass.new(:goblet, 4, 0)])
+  var player = Player.playing(
+    lobby_with_dare(List.filled(4, Glass.new(:flute, 12, 0)) + [Glass.new(:goblet, 4, 0)])
+  )
   player.shatter(12)
   player.shatter(4)
   player.press("q")
@@ -188,7 +183,7 @@ test "the longest description keeps the columns in line" {
 }
 
 test "a dared glass that breaks too late has an ordinary line" {
-  var player = Player.with_dare([Glass.new(:flute, 16, 0)])
+  var player = Player.playing(lobby_with_dare([Glass.new(:flute, 16, 0)]))
   player.wait_until(278)  // Sliding to the flute and breaking it takes 23 ticks.
   player.shatter(16)
   player.press("q")
@@ -197,7 +192,7 @@ test "a dared glass that breaks too late has an ordinary line" {
 }
 
 test "if the dared glass and another break in the same tick, each has an ordinary line" {
-  var player = Player.with_dare([Glass.new(:flute, 16, 0)])
+  var player = Player.playing(lobby_with_dare([Glass.new(:flute, 16, 0)]))
   player.bring(Glass.new(:flute, 16, 0))
   player.wait_until(177)
   player.shatter(16)
@@ -209,7 +204,7 @@ test "if the dared glass and another break in the same tick, each has an ordinar
 }
 
 test "the foot counts the dares, even one that's still open, and a new game starts them afresh" {
-  var player = Player.with_dare([Glass.new(:flute, 0, 0)])
+  var player = Player.playing(lobby_with_dare([Glass.new(:flute, 0, 0)]))
   for round, note in [0, 4, 8, 12, 16, 20, 24] {
     if round > 0 { player.bring(Glass.new(:flute, note, 0)) }
     while player.app.game.dares.open is none { player.advance() }

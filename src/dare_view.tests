@@ -2,11 +2,12 @@ import extra/term_ui as ui
 import ./app { App }
 import ./glass { Glass, Kind, Sips, ringing_at }
 import ./player { Player, left, up, watch_two_games }
+import ./staging { lobby_with_dare }
 
 fn line_of(edit player: Player) -> Text { player.screen().lines()[14].replace("▀", "").trim() }
 
 fn first_line(kind: Kind, note: Int) -> Text {
-  var player = Player.with_dare([Glass.new(:flute, 14, 0), Glass.new(kind, note, 0)])
+  var player = Player.playing(lobby_with_dare([Glass.new(:flute, 14, 0), Glass.new(kind, note, 0)]))
   line_of(edit player)
 }
 
@@ -18,7 +19,7 @@ test first_line {
 }
 
 test "the seconds are rounded up, and for 50 ticks after the last the line says she was too late" {
-  var player = Player.with_dare([Glass.new(:coupe, 4, 0)]), endings = List<Text>()
+  var player = Player.playing(lobby_with_dare([Glass.new(:coupe, 4, 0)])), endings = List<Text>()
   for _ in 125..400 {
     line = line_of(edit player)
     endings.push(line.cut_text("crowns. ").1 else line)
@@ -32,7 +33,7 @@ test "the seconds are rounded up, and for 50 ticks after the last the line says 
 }
 
 test "the line says what she won, and the next dare is for more" {
-  var player = Player.with_dare([Glass.new(:coupe, 4, 0), Glass.new(:flute, 16, 0)])
+  var player = Player.playing(lobby_with_dare([Glass.new(:coupe, 4, 0), Glass.new(:flute, 16, 0)]))
   player.shatter(4)
   player.wait(ticks: 49)
   expect line_of(edit player) == "Dare won! The prize is 40 crowns."
@@ -44,7 +45,7 @@ test "the line says what she won, and the next dare is for more" {
 
 test "another glass may break in tick 150, but in tick 151 it loses the dare and the hearts go" {
   (tick, hearts) = each((150, 3), (151, 0))
-  var player = Player.with_dare([Glass.new(:coupe, 4, 0), Glass.new(:flute, 12, 0)])
+  var player = Player.playing(lobby_with_dare([Glass.new(:coupe, 4, 0), Glass.new(:flute, 12, 0)]))
   player.wait_until(tick - 17)  // The flute takes 17 ticks to break.
   player.shatter(12)
   expect player.app.game.tick == tick and player.screen().count("♥") == hearts
@@ -52,7 +53,7 @@ test "another glass may break in tick 150, but in tick 151 it loses the dare and
 }
 
 test "a dare's clock stops in a pause and on a small terminal, and she can still win in tick 300" {
-  var player = Player.with_dare([Glass.new(:flute, 16, 0)])
+  var player = Player.playing(lobby_with_dare([Glass.new(:flute, 16, 0)]))
   player.wait_until(200)
   player.press("p")
   player.wait(ticks: 1500)
@@ -69,7 +70,7 @@ test "a dare's clock stops in a pause and on a small terminal, and she can still
 }
 
 test "the heart on the scale has its own glass's wobble, even among other glasses" {
-  var player = Player.with_dare([Glass.new(:coupe, 4, 0)]), marks = List<Text>()
+  var player = Player.playing(lobby_with_dare([Glass.new(:coupe, 4, 0)])), marks = List<Text>()
   player.bring(Glass.new(:goblet, 4, 0))
   player.press("{up}zz ")
   while player.app.game.dares.open is not none {
@@ -82,7 +83,7 @@ test "the heart on the scale has its own glass's wobble, even among other glasse
 }
 
 test "the heart keeps its own wobble when a sip puts a thinner glass on its note" {
-  var player = Player.with_dare([Glass.new(:goblet, 2, 0)]), marks = Map<Int, Text>()
+  var player = Player.playing(lobby_with_dare([Glass.new(:goblet, 2, 0)])), marks = Map<Int, Text>()
   player.bring(Glass.new(:coupe, 0, 1))
   while player.app.game.glassware.glasses[1].note != 2 { player.advance() }
 
@@ -106,7 +107,7 @@ fn shaken(kind: Kind, note: Int, sips: Sips, width: Int) -> Glass {
 
 test "whatever else is on its note, the heart has just its own wobble, and no other mark changes" {
   width = each(0..=3)
-  var player = Player.with_dare([shaken(each(Kind.all), 4, 0, width)])
+  var player = Player.playing(lobby_with_dare([shaken(each(Kind.all), 4, 0, width)]))
   expect player.screen().lines()[15].trim() == "{"(".repeat(width)}♥{")".repeat(width)}"
 
   player.bring(shaken(:flute, each(2, 3, 5, 6), 0, each(0, 3)))
@@ -121,13 +122,13 @@ test "whatever else is on its note, the heart has just its own wobble, and no ot
 }
 
 test "a drink on the heart's note keeps its own mark and wobble, in the row below" {
-  var player = Player.with_dare([Glass.new(:goblet, 4, 0)])
+  var player = Player.playing(lobby_with_dare([Glass.new(:goblet, 4, 0)]))
   player.bring(shaken(:flute, 4, 1, 2))
   expect player.screen().lines()[15..=16].map(line => copy line.trim()) == ["♥", "((▼))"]
 }
 
 test "a neighbor's wider wobble hides neither the heart nor its wobble" {
-  var player = Player.with_dare([Glass.new(:coupe, 4, 0)])
+  var player = Player.playing(lobby_with_dare([Glass.new(:coupe, 4, 0)]))
   player.bring(Glass.new(:flute, 5, 0))
   player.press("{up}zz\x1b[C ")
   player.wait(ticks: 21)

@@ -1,6 +1,7 @@
 // These read the whole screen as the player gets it, so they also notice if something hides a
 // glass.
 import ./player { Player, up, watch_two_games }
+import ./staging { lobby_with }
 
 // As NOTES.md gives them.
 table limit_of(kind: Kind) -> Int {
@@ -36,7 +37,8 @@ test "every whole glass in view shows its true note, vibration and limit, and no
 
 test "a glass's mark climbs to within one tick of its limit, and then it shatters" {
   (kind, last_mark) = each((Kind.flute, "49/50"), (:coupe, "69/70"), (:goblet, "89/90"))
-  var player = Player.with_one_glass(Glass.new(kind, 12, each(0, 1))), marks = List<Text>()
+  var player = Player.playing(lobby_with([Glass.new(kind, 12, each(0, 1))], column: 30))
+  var marks = List<Text>()
   player.press("{up} ")
   while player.app.game.glassware.bill.is_empty() {
     center = player.app.game.spots[0].column(player.app.game.tick)
@@ -91,7 +93,7 @@ test "a glass's shape shows its kind, and how much drink is left" {
     (:goblet, ["┃   ┃", "┃▃▃▃┃", "┃▆▆▆┃", "┃███┃"]),
   )
   for sips, bowl in bowls {
-    var player = Player.with_one_glass(Glass.new(kind, 12, sips))
+    var player = Player.playing(lobby_with([Glass.new(kind, 12, sips)], column: 30))
     expect player.picture().text_around(30, 2, 2) == bowl
   }
 }

@@ -5,8 +5,8 @@ import extra/tui { Color, Frame }
 import ./app { App }
 import ./glass { Glass }
 import ./intermission { Intermission }
-import ./lobby { Lane, Spot, Tick, tick_length }
-import ./staging { advance_to }
+import ./lobby { Tick, tick_length }
+import ./staging { place }
 import ./view { show }
 
 pub const up = "\x1b[A"
@@ -18,63 +18,22 @@ pub const shift_left = "\x1b[1;2D"
 
 pub data Player { app: App, session: ui.Session }
 
-pub fn Player.new() -> Player { Player.with_seed(1) }
-
-// Starts a game, past the opening screen.
-pub fn Player.with_seed(seed: u64) -> Player {
-  var player = Player { app: App.new(seed), session: ui.Session.new((80, 24)) }
+// Starts a game with seed 1, past the opening screen.
+pub fn Player.new() -> Player {
+  var player = Player { app: App.new(1), session: ui.Session.new((80, 24)) }
   player.press("\r")
   player
 }
 
-// The gallery has an empty coupe at D5 and a full one at F#4. The foyer has a full goblet at F4 and
-// an empty coupe at A4.
-pub fn Player.with_two_trays() -> Player {
+// Takes over this game, such as one from staging.tests.
+pub fn Player.playing(take game: Intermission) -> Player {
   var player = Player.new()
-  edit game = player.app.game
-  game = Intermission.without_trays(1)
-  _ = game.add_tray(Spot { lane: :gallery, behind: -30 }, [
-    Glass.new(:coupe, 14, 0),
-    Glass.new(:coupe, 6, 1),
-  ])
-  _ = game.add_tray(Spot { lane: :foyer, behind: -30 }, [
-    Glass.new(:goblet, 5, 2),
-    Glass.new(:coupe, 9, 0),
-  ])
+  player.app.game = game
   player
 }
 
-// The glass is alone in the gallery, in column 30.
-pub fn Player.with_one_glass(glass: Glass) -> Player {
-  var player = Player.new()
-  player.app.game = Intermission.without_trays(1)
-  _ = player.app.game.add_tray(Spot { lane: :gallery, behind: -30 }, [glass])
-  player
-}
-
-// Each glass is on a tray of its own, and there are no others.
-pub fn Player.with_glasses(glasses: [Glass]) -> Player {
-  var player = Player.new()
-  player.app.game = Intermission.without_trays(1)
-  for glass in glasses { player.bring(glass) }
-  player
-}
-
-// It's tick 125, and the first dare has just been made, of these glasses.
-pub fn Player.with_dare(glasses: [Glass]) -> Player {
-  var player = Player.new()
-  player.app.game = Intermission.without_trays(1)
-  advance_to(edit player.app.game, 124)
-  for glass in glasses { player.bring(glass) }
-  player.advance()
-  player
-}
-
-// Puts a glass on a tray of its own, in column 5 of the gallery.
-pub fn Player.bring(edit self, glass: Glass) {
-  behind = Lane.gallery.columns_walked(@app.game.tick) - 5
-  _ = @app.game.add_tray(Spot { lane: :gallery, behind }, [glass])
-}
+// Adds a glass on a tray of its own.
+pub fn Player.bring(edit self, glass: Glass) { place(edit @app.game, [glass]) }
 
 // Sings this note until something breaks, and doesn't stop for breath afterward.
 pub fn Player.shatter(edit self, note: Int) {

@@ -141,8 +141,8 @@ test "on average it takes a player who goes for the dares to make a success" {
 // Presses keys at random, and sums up every tick's breath, pitch, vibration and purse.
 fn mash_keys(seed: Int) -> [Int; 4] {
   keys: [Str; 10] = [" ", "z", "x", left, right, up, up, down, "a", "A"]
-  var player = Player.new(), rng = random.new(u64(seed)), sums = [0; 4]
-  player.app.game = Intermission.new(u64(seed))
+  var player = Player.playing(Intermission.new(u64(seed)))
+  var rng = random.new(u64(seed)), sums = [0; 4]
   while player.app.scene is :playing {
     if rng.below(8) == 0 { player.press(keys[rng.below(keys.size)]) }
     player.advance()

@@ -1,6 +1,6 @@
 import ./glass { Kind }
-import ./lobby { Spot }
 import ./player { Picture, Player, up, watch_two_games }
+import ./staging { lobby_with, place }
 
 fn column_of_note(note: Int) -> Int { 4 + 3 * note }
 
@@ -15,7 +15,8 @@ fn notes_marked(picture: Picture, row: Int, symbol: Char) -> Set<Int> {
 
 test "the wobble on the scale and in the lobby widens at each quarter of the limit, and fades" {
   (sips, mark, row) = each((0, "Y", 15), (1, "▼", 16))
-  var player = Player.with_one_glass(Glass.new(each(Kind.all), 12, sips)), widths = List<Int>()
+  var player = Player.playing(lobby_with([Glass.new(each(Kind.all), 12, sips)], column: 30))
+  var widths = List<Int>()
   player.press("{up} ")
 
   // This ends before the first sip.
@@ -96,12 +97,9 @@ test "each note's name is below its place on the scale" {
 }
 
 test "each coming sip's arrow points to its new note, even where two arrows overlap" {
-  var player = Player.new()
   (first, second) = each((12, 13), (13, 12))
-  edit game = player.app.game
-  game = Intermission.without_trays(1)
-  _ = game.add_tray(Spot { lane: :gallery, behind: -30 }, [Glass.new(:coupe, first, 2)])
-  _ = game.add_tray(Spot { lane: :foyer, behind: -30 }, [Glass.new(:goblet, second, 2)])
+  var player = Player.playing(lobby_with([Glass.new(:coupe, first, 2)]))
+  place(edit player.app.game, [Glass.new(:goblet, second, 2)], lane: :foyer)
   player.wait(ticks: 25)
   expect notes_marked(player.picture(), 16, '»') == Set.of([14, 15])
   player.wait(ticks: 25)
@@ -110,7 +108,7 @@ test "each coming sip's arrow points to its new note, even where two arrows over
 
 test "a sip's arrow points to where the glass's mark then appears, in that mark's color" {
   sips = each(1..=3)
-  var player = Player.with_one_glass(Glass.new(each(Kind.all), 12, sips))
+  var player = Player.playing(lobby_with([Glass.new(each(Kind.all), 12, sips)]))
   player.wait(ticks: 25)
   before = player.picture()
   player.wait(ticks: 25)

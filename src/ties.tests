@@ -2,7 +2,9 @@
 import random
 import ./bill { Streak }
 import ./glass { Glass, Kind, Sips, ringing_at }
+import ./intermission { Intermission }
 import ./player { Player }
+import ./staging { lobby_with }
 
 const c5 = 12
 
@@ -16,14 +18,14 @@ fn Player.bring_in_either_order(edit self, a: Glass, b: Glass) {
 }
 
 test "with seed 171, the empty coupe is billed before the Campari, and she has no streak" {
-  var player = Player.with_seed(171)
+  var player = Player.playing(Intermission.new(171))
   player.shatter(c5)
   expect player.items() == [(:coupe, 15, 4), (:coupe, 0, 78)]
   expect player.app.game.glassware.streak == 0 and not player.screen().contains("Streak")
 }
 
 test "an empty goblet that breaks with a full one gets her streak of four, which then ends" {
-  var player = Player.with_glasses(List.filled(4, Glass.new(:flute, c5, 0)))
+  var player = Player.playing(lobby_with(List.filled(4, Glass.new(:flute, c5, 0))))
   player.shatter(c5)
   expect player.app.game.glassware.streak == 4
   player.bring_in_either_order(Glass.new(:goblet, c5, 0), Glass.new(:goblet, c5, 1))
@@ -34,7 +36,7 @@ test "an empty goblet that breaks with a full one gets her streak of four, which
 }
 
 test "a flute is counted before a goblet that breaks with it" {
-  var player = Player.with_glasses([])
+  var player = Player.playing(lobby_with([]))
   player.bring_in_either_order(
     ringing_at(Glass.new(:flute, c5, 0), 49),
     ringing_at(Glass.new(:goblet, c5, 0), 89),
@@ -47,7 +49,8 @@ test "a flute is counted before a goblet that breaks with it" {
 
 // Builds up a streak, and then breaks all of these glasses in one tick.
 fn after_tie(streak: Streak, glasses: [Glass]) -> Player {
-  var player = Player.with_glasses(List.filled(streak, ringing_at(Glass.new(:flute, c5, 0), 50)))
+  var player =
+    Player.playing(lobby_with(List.filled(streak, ringing_at(Glass.new(:flute, c5, 0), 50))))
   player.press(" ")
   player.advance()
   for glass in glasses { player.bring(ringing_at(glass, glass.kind.limit)) }

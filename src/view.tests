@@ -1,6 +1,6 @@
 import ./pitch { name_of }
 import ./player { Player, down, left, right, shift_left, shift_right, up }
-import ./staging { advance_to }
+import ./staging { advance_to, lobby_with, two_trays }
 
 test "the keys steer her aim and her loudness" {
   var player = Player.new()
@@ -34,14 +34,14 @@ test "a long note leaves her out of breath" {
 }
 
 test "each glass is marked with its note, its vibration and its limit" {
-  var player = Player.with_two_trays()
+  var player = Player.playing(two_trays())
   lines = player.screen().lines()
   expect lines[0].contains("Bell in 1:30") and lines[0].contains(" 0 crowns")
   expect lines[5].contains("F#4 ══════ D5") and lines[6].contains("0/70       0/70")
 }
 
 test "a glass's wobble widens until it shatters" {
-  var player = Player.with_two_trays(), widths = List<Int>()
+  var player = Player.playing(two_trays()), widths = List<Int>()
   player.press("{right}{right} ")
   while player.app.game.glassware.bill.is_empty() {
     widths.push(player.screen().lines()[2].count(")"))
@@ -54,7 +54,7 @@ test "a glass's wobble widens until it shatters" {
 }
 
 test "a spill shocks the waiter and costs money" {
-  var player = Player.with_two_trays()
+  var player = Player.playing(two_trays())
   player.press("z{left}{left} ")
   player.wait(ticks: 50)
   expect player.screen().contains("EEK! -71") and player.screen().contains("(O□O)")
@@ -62,7 +62,7 @@ test "a spill shocks the waiter and costs money" {
 }
 
 test "the scale marks each glass in view, and the red band widens as she gets louder" {
-  var player = Player.with_two_trays()
+  var player = Player.playing(two_trays())
   player.press(down)
   lines = player.screen().lines()
   expect lines[15].trim_end() == "                               Y              Y"
@@ -73,7 +73,7 @@ test "the scale marks each glass in view, and the red band widens as she gets lo
 }
 
 test "a straw and an arrow warn of a sip, which then moves the glass and the gaps" {
-  var player = Player.with_two_trays()
+  var player = Player.playing(two_trays())
   player.wait(ticks: 25)
   lines = player.screen().lines()
   expect lines[1].contains("╭──────") and lines[16].contains("▼··▼··»··»")
@@ -84,7 +84,7 @@ test "a straw and an arrow warn of a sip, which then moves the glass and the gap
 }
 
 test "the bill itemizes an empty glass and a spill, and adds them up" {
-  var player = Player.with_two_trays()
+  var player = Player.playing(two_trays())
   player.press("{right}{right} ")
   player.wait(ticks: 35)
   player.press("zz{right}")
@@ -140,7 +140,7 @@ test "a pause stops the game and shows the program" {
 }
 
 test "q asks for the bill during a pause too" {
-  var player = Player.with_two_trays()
+  var player = Player.playing(two_trays())
   player.press("{right}{right} ")
   player.wait(ticks: 50)
   player.press("pq")
@@ -202,7 +202,7 @@ test "any keys can be pressed on a screen of any size" (choices: List<u8>, colum
 }
 
 test "a clean performance ends in profit, with a kind review" {
-  var player = Player.with_two_trays()
+  var player = Player.playing(two_trays())
   player.press("{right}{right} ")
   player.wait(ticks: 50)
   player.press("q")
@@ -316,7 +316,7 @@ test "whatever happens around the bell, q quits from a bill unless it came unask
   steps: [Step; 24],
 ) {
   set_time_limit(120s)
-  var player = Player.with_glasses([]), now = 0s, safe_until = 0s
+  var player = Player.playing(lobby_with([])), now = 0s, safe_until = 0s
   advance_to(edit player.app.game, last_tick - 1)
   for step in steps {
     was_bill = player.app.scene is :bill(_)
