@@ -1,6 +1,4 @@
 // Belts, played at the keyboard. Her pitch and her aim begin at C5, with f set.
-import extra/term_ui as ui
-import ./app { App }
 import ./glass { Glass, Kind }
 import ./player { Player, down, up }
 import ./staging { lobby_with, lobby_with_dare }
@@ -110,7 +108,7 @@ test "b does nothing on the bill, and a belt doesn't carry into a new game" {
 
 test "b does nothing on the opening screen, in a pause or on a terminal that's too small" {
   (keys, columns) = each(("", 80), ("\rp", 80), ("\r", 79))
-  var player = Player { app: App.new(1), session: ui.Session.new((80, 24)) }
+  var player = Player.at_opening()
   player.press(keys)
   player.session.resize((columns, 24))
   before = player.screen()
@@ -210,8 +208,8 @@ test "in a belt she and the band are drawn as at ff, and the meter shows what's 
 }
 
 test "the line of keys and the opening screen mention b, and fit 80 by 24" {
-  var player = Player { app: App.new(1), session: ui.Session.new((80, 24)) }
-  lines = player.screen().lines().map(line => line.words().list().join(" "))
+  var player = Player.at_opening()
+  lines = player.squeezed_rows()
   expect lines[21..] == [
     "b Belt a held note at four times ff, for 30% of a breath.",
     "p Pause, and read this again.",

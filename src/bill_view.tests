@@ -1,15 +1,13 @@
 // These compare the bill that the player reads with the glasses that broke, and not with its items.
 import ./glass { Glass }
-import ./player { Player, down, up }
+import ./player { Player, down, squeezed, up }
 import ./staging { lobby_with, lobby_with_dare }
 
 const page_up = "\x1b[5~"
 const page_down = "\x1b[6~"
 
-fn squeezed(text: Str) -> Text { text.words().list().join(" ") }
-
 fn page_of(edit player: Player) -> List<Text> {
-  player.screen().lines()[4..17].map(row => squeezed(row)).filter(row => not row.is_empty())
+  player.squeezed_rows()[4..17].filter(row => not row.is_empty())
 }
 
 // Breaks all of these glasses, which ring at C5, in one breath, and asks for the bill.
@@ -131,7 +129,7 @@ test "paging through a whole game's bill lists each breakage in order, and the l
   }
 
   empty = breakages.count(breakage => breakage.contains("Empty"))
-  rows = player.screen().lines().map(row => squeezed(row))
+  rows = player.squeezed_rows()
   expect rows[18] == "{empty} empty, {breakages.size - empty} spilled Tips from admirers {tips}"
   expect rows[19].starts_with("Dares won: {listed.count(row => row.contains("♥"))} of ")
   expect rows[19].ends_with(" crowns Less charges {charges}")
@@ -149,9 +147,7 @@ test review {
   1500 => "La Divina! The glazier sends roses."
 }
 
-fn foot_of(edit player: Player) -> List<Text> {
-  player.screen().lines()[18..=20].map(row => squeezed(row))
-}
+fn foot_of(edit player: Player) -> List<Text> { player.squeezed_rows()[18..=20] }
 
 test "a prize goes into her purse at once, and onto its glass's line, and no streak multiplies it" {
   var player = Player.playing(lobby_with_dare([Glass.new(:flute, 12, 0), Glass.new(:coupe, 4, 0)]))

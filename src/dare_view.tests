@@ -1,5 +1,3 @@
-import extra/term_ui as ui
-import ./app { App }
 import ./glass { Glass, Kind, Sips, ringing_at }
 import ./player { Player, left, up, watch_two_games }
 import ./staging { lobby_with_dare }
@@ -154,7 +152,7 @@ test "in whole games, the hearts mark just the dared glass, and the line names i
 }
 
 test "the opening screen explains dares" {
-  var player = Player { app: App.new(1), session: ui.Session.new((80, 24)) }
+  var player = Player.at_opening()
   expect player.screen().contains("A dare. Break just this glass within seven seconds.")
   expect player.screen().contains("Pause, and read this again.")
 }

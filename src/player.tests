@@ -18,9 +18,14 @@ pub const shift_left = "\x1b[1;2D"
 
 pub data Player { app: App, session: ui.Session }
 
-// Starts a game with seed 1, past the opening screen.
+// The program has just been started, with seed 1.
+pub fn Player.at_opening(size: (Size, Size) = (80, 24)) -> Player {
+  Player { app: App.new(1), session: ui.Session.new(size) }
+}
+
+// Begins the game, past the opening screen.
 pub fn Player.new() -> Player {
-  var player = Player { app: App.new(1), session: ui.Session.new((80, 24)) }
+  var player = Player.at_opening()
   player.press("\r")
   player
 }
@@ -50,6 +55,11 @@ fn Player.frame(edit self) -> Frame {
 }
 
 pub fn Player.screen(edit self) -> Text { @frame().text() }
+
+// The screen's rows, with just one space between words.
+pub fn Player.squeezed_rows(edit self) -> List<Text> { @screen().lines().map(row => squeezed(row)) }
+
+pub fn squeezed(text: Str) -> Text { text.words().list().join(" ") }
 
 pub data Cell { symbol: Char, color: Color }
 

@@ -90,7 +90,7 @@ test "the bill itemizes an empty glass and a spill, and adds them up" {
   player.press("zz{right}")
   player.wait(ticks: 60)
   player.press("q")
-  lines = player.screen().lines().map(line => line.words().list().join(" "))
+  lines = player.squeezed_rows()
   expect lines[4] == "1 0:01 D5 Empty coupe 4 · · 15"
   expect lines[5] == "2 0:03 G4 Goblet of claret 5 5 60 ·" and lines[6] == ""
   expect lines[18] == "1 empty, 1 spilled Tips from admirers 15"
@@ -173,7 +173,7 @@ test "a larger terminal shows the same stage, whole and in the middle" {
 }
 
 test "q quits from the opening screen, and from a terminal that's too small" {
-  var player = Player { app: App.new(1), session: ui.Session.new(each((80, 24), (40, 10))) }
+  var player = Player.at_opening(each((80, 24), (40, 10)))
   player.press(each("q", "Q"))
   expect player.session.has_quit()
 }
@@ -206,8 +206,7 @@ test "a clean performance ends in profit, with a kind review" {
   player.press("{right}{right} ")
   player.wait(ticks: 50)
   player.press("q")
-  last_line = player.screen().lines()[20].words().list().join(" ")
-  expect last_line == "A promising little tinkle. Madame takes home 11"
+  expect player.squeezed_rows()[20] == "A promising little tinkle. Madame takes home 11"
 }
 
 test "every frame of a riotous game can be drawn" {
@@ -246,7 +245,7 @@ test "on every screen, each capital does just what its small letter does" {
   (keys, columns) = each(("", 80), ("\r", 80), ("\rp", 80), ("\rq", 80), ("\r", 79))
   letter = each("abcdefghijklmnopqrstuvwxyz".char_list())
   outcomes = [letter, letter.upper_ascii()].map(key => {
-    var player = Player { app: App.new(1), session: ui.Session.new((80, 24)) }
+    var player = Player.at_opening()
     player.press(keys)
     player.session.resize((columns, 24))
     player.press("{key}")
