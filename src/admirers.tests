@@ -1,14 +1,8 @@
 import ./glass { Glass, Kind }
 import ./lobby { Lane, Spot, Tick }
+import ./notes { a4, c4, d5, d_sharp5, e4, e5, g4, g5, g_sharp4, g_sharp5 }
 import ./pitch { name_of }
 import ./staging { advance_to, lobby_before_dare, lobby_with, lobby_with_dare, place }
-
-const c4 = 0
-const e4 = 4
-const g4 = 7
-const g_sharp4 = 8
-const d5 = 14
-const g_sharp5 = 20
 
 fn empty(kind: Kind, note: Int) -> Glass { Glass.new(kind, note, 0) }
 
@@ -22,10 +16,10 @@ test first_dare {
   []                                      => none
   [empty(:flute, d5), empty(:coupe, e4), empty(:goblet, g_sharp5)] => g_sharp5
   [empty(:goblet, g_sharp5), empty(:coupe, e4)] => g_sharp5
-  [empty(:goblet, 19), empty(:coupe, e4)] => e4
-  [empty(:flute, 9), empty(:flute, 15)]   => none
-  [empty(:flute, 16)]                     => 16
-  [Glass.new(:flute, 0, 1)]               => none
+  [empty(:goblet, g5), empty(:coupe, e4)] => e4
+  [empty(:flute, a4), empty(:flute, d_sharp5)] => none
+  [empty(:flute, e5)]                     => e5
+  [Glass.new(:flute, c4, 1)]              => none
   [empty(:goblet, g4), empty(:flute, g_sharp4)] => g_sharp4
   [empty(:goblet, g4), Glass.new(:flute, g_sharp4, 2)] => none
   [empty(:goblet, g4), Glass.new(:coupe, g_sharp4, 2)] => g4
@@ -66,12 +60,12 @@ test "a glass is dared in the very tick that a sip clears its note" {
 }
 
 test "the distance is from her pitch, even between two notes, and not from her aim" {
-  var game = lobby_before_dare([empty(:flute, 16)])
+  var game = lobby_before_dare([empty(:flute, e5)])
   game.voice.steer(-12)
   game.advance()
-  expect dared_note(game) == 16
+  expect dared_note(game) == e5
 
-  game = lobby_before_dare([empty(:flute, 16)])
+  game = lobby_before_dare([empty(:flute, e5)])
   game.voice.steer(12)
   game.voice.start_or_stop()
   game.advance()
@@ -88,7 +82,7 @@ test "a glass is only dared once, even if it's still the farthest" {
 
 test "a dare can be made at tick 2075 and won as the bell rings, but none at tick 2076" {
   tick = each(2075, 2076)
-  var game = lobby_with([empty(:flute, 16)], tick: tick - 1)
+  var game = lobby_with([empty(:flute, e5)], tick: tick - 1)
   advance_to(edit game, 2227)
   game.voice.steer(4)
   game.voice.start_or_stop()

@@ -1,9 +1,8 @@
 // Belts, played at the keyboard. Her pitch and her aim begin at C5, with f set.
 import ./glass { Glass, Kind }
+import ./notes { c5, e5 }
 import ./player { Player, down, up }
 import ./staging { lobby_with, lobby_with_dare }
-
-const c5 = 12
 
 fn Player.breath(self) -> Int { @app.game.voice.breath }
 
@@ -57,7 +56,7 @@ test "another b doesn't make a belt longer" {
 
 test "a belt after tick 295 wins the first dare, and one after tick 296 is too late" {
   (tick, news) = each((295, "Dare won!"), (296, "too late"))
-  var player = Player.playing(lobby_with_dare([Glass.new(:goblet, 16, 0)]))
+  var player = Player.playing(lobby_with_dare([Glass.new(:goblet, e5, 0)]))
   player.press("x ")
   player.wait(ticks: 8)
   player.press(" ")

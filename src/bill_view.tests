@@ -1,5 +1,6 @@
 // These compare the bill that the player reads with the glasses that broke, and not with its items.
 import ./glass { Glass }
+import ./notes { c4, c5, c6, e4, e5, g_sharp4, g_sharp5 }
 import ./player { Player, down, squeezed, up }
 import ./staging { lobby_with, lobby_with_dare }
 
@@ -20,7 +21,7 @@ fn after_breaking(glasses: [Glass]) -> Player {
 }
 
 fn bill_for(kind: Kind, sips: Int) -> Text {
-  var player = after_breaking([Glass.new(kind, 12, sips)])
+  var player = after_breaking([Glass.new(kind, c5, sips)])
   page_of(edit player).join("\n")
 }
 
@@ -37,7 +38,7 @@ test bill_for {
 }
 
 test "the stars on a line of the bill say how many times its tip was multiplied" {
-  var player = after_breaking(List.filled(6, Glass.new(:flute, 12, 0)))
+  var player = after_breaking(List.filled(6, Glass.new(:flute, c5, 0)))
   expect page_of(edit player) == [
     "1 0:00 C5 Empty flute 3 · · 10",
     "2 0:00 C5 Empty flute ★★ 3 · · 20",
@@ -64,7 +65,7 @@ fn numbers_shown(edit player: Player, total: Int) -> List<Int> {
 test "the arrows and the page keys go through a bill of any length and back, and skip no item" {
   total = each(1, 12, 13, 14, 26, 27, 40)
   (forward, back, step) = each((down, up, 1), (page_down, page_up, 13))
-  var player = after_breaking(List.filled(total, Glass.new(:flute, 12, 0))), first = 1
+  var player = after_breaking(List.filled(total, Glass.new(:flute, c5, 0))), first = 1
   for (key, change) in [(forward, step), (back, -step)] {
     for _ in 0..=total / step + 1 {
       expect numbers_shown(edit player, total) == List.filled_by(min(total, 13), row => first + row)
@@ -150,10 +151,10 @@ test review {
 fn foot_of(edit player: Player) -> List<Text> { player.squeezed_rows()[18..=20] }
 
 test "a prize goes into her purse at once, and onto its glass's line, and no streak multiplies it" {
-  var player = Player.playing(lobby_with_dare([Glass.new(:flute, 12, 0), Glass.new(:coupe, 4, 0)]))
-  player.shatter(12)
+  var player = Player.playing(lobby_with_dare([Glass.new(:flute, c5, 0), Glass.new(:coupe, e4, 0)]))
+  player.shatter(c5)
   expect player.screen().lines()[0].contains(" 7 crowns")
-  player.shatter(4)
+  player.shatter(e4)
   expect player.screen().lines()[0].contains(" 73 crowns")
   player.press("q")
   expect page_of(edit player)
@@ -167,10 +168,10 @@ test "a prize goes into her purse at once, and onto its glass's line, and no str
 
 test "the longest description keeps the columns in line" {
   var player = Player.playing(
-    lobby_with_dare(List.filled(4, Glass.new(:flute, 12, 0)) + [Glass.new(:goblet, 4, 0)])
+    lobby_with_dare(List.filled(4, Glass.new(:flute, c5, 0)) + [Glass.new(:goblet, e4, 0)])
   )
-  player.shatter(12)
-  player.shatter(4)
+  player.shatter(c5)
+  player.shatter(e4)
   player.press("q")
   expect player.screen().lines()[7..=8].map(row => copy row.trim()) == [
     "4  0:05  C5    Empty flute ★★★★             3        ·        ·       40",
@@ -179,19 +180,19 @@ test "the longest description keeps the columns in line" {
 }
 
 test "a dared glass that breaks too late has an ordinary line" {
-  var player = Player.playing(lobby_with_dare([Glass.new(:flute, 16, 0)]))
+  var player = Player.playing(lobby_with_dare([Glass.new(:flute, e5, 0)]))
   player.wait_until(278)  // Sliding to the flute and breaking it takes 23 ticks.
-  player.shatter(16)
+  player.shatter(e5)
   player.press("q")
   expect player.app.game.tick == 301 and page_of(edit player) == ["1 0:12 E5 Empty flute 3 · · 10"]
   expect foot_of(edit player)[1] == "Dares won: 0 of 1, for 0 crowns Less charges 3"
 }
 
 test "if the dared glass and another break in the same tick, each has an ordinary line" {
-  var player = Player.playing(lobby_with_dare([Glass.new(:flute, 16, 0)]))
-  player.bring(Glass.new(:flute, 16, 0))
+  var player = Player.playing(lobby_with_dare([Glass.new(:flute, e5, 0)]))
+  player.bring(Glass.new(:flute, e5, 0))
   player.wait_until(177)
-  player.shatter(16)
+  player.shatter(e5)
   player.press("q")
   expect player.app.game.glassware.bill.map(item => item.tick) == [200, 200]
   expect page_of(edit player)
@@ -200,8 +201,8 @@ test "if the dared glass and another break in the same tick, each has an ordinar
 }
 
 test "the foot counts the dares, even one that's still open, and a new game starts them afresh" {
-  var player = Player.playing(lobby_with_dare([Glass.new(:flute, 0, 0)]))
-  for round, note in [0, 4, 8, 12, 16, 20, 24] {
+  var player = Player.playing(lobby_with_dare([Glass.new(:flute, c4, 0)]))
+  for round, note in [c4, e4, g_sharp4, c5, e5, g_sharp5, c6] {
     if round > 0 { player.bring(Glass.new(:flute, note, 0)) }
     while player.app.game.dares.open is none { player.advance() }
     if round == 5 { player.wait(ticks: 175) }
@@ -210,7 +211,7 @@ test "the foot counts the dares, even one that's still open, and a new game star
   }
 
   made = each(7, 8)
-  if made == 8 { player.bring(Glass.new(:flute, 0, 0)) }
+  if made == 8 { player.bring(Glass.new(:flute, c4, 0)) }
   player.wait(ticks: 75)
   player.press("q")
   expect foot_of(edit player)[1].starts_with("Dares won: 6 of {made}, for 420 crowns ")

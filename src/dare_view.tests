@@ -1,23 +1,24 @@
 import ./glass { Glass, Kind, Sips, ringing_at }
-import ./player { Player, left, up, watch_two_games }
+import ./notes { a4, c4, c5, d4, d5, d_sharp4, e4, e5, f4, f_sharp4, g_sharp4, g_sharp5 }
+import ./player { Player, left, right, up, watch_two_games }
 import ./staging { lobby_with_dare }
 
 fn line_of(edit player: Player) -> Text { player.screen().lines()[14].replace("▀", "").trim() }
 
 fn first_line(kind: Kind, note: Int) -> Text {
-  var player = Player.playing(lobby_with_dare([Glass.new(:flute, 14, 0), Glass.new(kind, note, 0)]))
+  var player = Player.playing(lobby_with_dare([Glass.new(:flute, d5, 0), Glass.new(kind, note, 0)]))
   line_of(edit player)
 }
 
 test first_line {
-  :goblet, 20 => "♥ Dare: just the goblet on G#5, at f, for 40 crowns. 7 seconds left"
-  :coupe, 4   => "♥ Dare: just the coupe on E4, at mf, for 40 crowns. 7 seconds left"
-  :flute, 8   => "♥ Dare: just the flute on G#4, at p, for 40 crowns. 7 seconds left"
-  :flute, 9   => ""
+  :goblet, g_sharp5 => "♥ Dare: just the goblet on G#5, at f, for 40 crowns. 7 seconds left"
+  :coupe, e4        => "♥ Dare: just the coupe on E4, at mf, for 40 crowns. 7 seconds left"
+  :flute, g_sharp4  => "♥ Dare: just the flute on G#4, at p, for 40 crowns. 7 seconds left"
+  :flute, a4        => ""
 }
 
 test "the seconds are rounded up, and for 50 ticks after the last the line says she was too late" {
-  var player = Player.playing(lobby_with_dare([Glass.new(:coupe, 4, 0)])), endings = List<Text>()
+  var player = Player.playing(lobby_with_dare([Glass.new(:coupe, e4, 0)])), endings = List<Text>()
   for _ in 125..400 {
     line = line_of(edit player)
     endings.push(line.cut_text("crowns. ").1 else line)
@@ -31,8 +32,8 @@ test "the seconds are rounded up, and for 50 ticks after the last the line says 
 }
 
 test "the line says what she won, and the next dare is for more" {
-  var player = Player.playing(lobby_with_dare([Glass.new(:coupe, 4, 0), Glass.new(:flute, 16, 0)]))
-  player.shatter(4)
+  var player = Player.playing(lobby_with_dare([Glass.new(:coupe, e4, 0), Glass.new(:flute, e5, 0)]))
+  player.shatter(e4)
   player.wait(ticks: 49)
   expect line_of(edit player) == "Dare won! The prize is 40 crowns."
   player.wait(ticks: 1)
@@ -43,15 +44,15 @@ test "the line says what she won, and the next dare is for more" {
 
 test "another glass may break in tick 150, but in tick 151 it loses the dare and the hearts go" {
   (tick, hearts) = each((150, 3), (151, 0))
-  var player = Player.playing(lobby_with_dare([Glass.new(:coupe, 4, 0), Glass.new(:flute, 12, 0)]))
+  var player = Player.playing(lobby_with_dare([Glass.new(:coupe, e4, 0), Glass.new(:flute, c5, 0)]))
   player.wait_until(tick - 17)  // The flute takes 17 ticks to break.
-  player.shatter(12)
+  player.shatter(c5)
   expect player.app.game.tick == tick and player.screen().count("♥") == hearts
   expect (line_of(edit player) == "Dare lost: another glass broke.") == (tick == 151)
 }
 
 test "a dare's clock stops in a pause and on a small terminal, and she can still win in tick 300" {
-  var player = Player.playing(lobby_with_dare([Glass.new(:flute, 16, 0)]))
+  var player = Player.playing(lobby_with_dare([Glass.new(:flute, e5, 0)]))
   player.wait_until(200)
   player.press("p")
   player.wait(ticks: 1500)
@@ -63,13 +64,13 @@ test "a dare's clock stops in a pause and on a small terminal, and she can still
   expect line_of(edit player).ends_with("4 seconds left") and player.app.game.tick == 200
 
   player.wait_until(277)  // Sliding to the flute and breaking it takes 23 ticks.
-  player.shatter(16)
+  player.shatter(e5)
   expect player.app.game.tick == 300 and line_of(edit player).starts_with("Dare won!")
 }
 
 test "the heart on the scale has its own glass's wobble, even among other glasses" {
-  var player = Player.playing(lobby_with_dare([Glass.new(:coupe, 4, 0)])), marks = List<Text>()
-  player.bring(Glass.new(:goblet, 4, 0))
+  var player = Player.playing(lobby_with_dare([Glass.new(:coupe, e4, 0)])), marks = List<Text>()
+  player.bring(Glass.new(:goblet, e4, 0))
   player.press("{up}zz ")
   while player.app.game.dares.open is not none {
     marks.push(player.picture().text_around(16, 15, 4).trim())
@@ -81,9 +82,10 @@ test "the heart on the scale has its own glass's wobble, even among other glasse
 }
 
 test "the heart keeps its own wobble when a sip puts a thinner glass on its note" {
-  var player = Player.playing(lobby_with_dare([Glass.new(:goblet, 2, 0)])), marks = Map<Int, Text>()
-  player.bring(Glass.new(:coupe, 0, 1))
-  while player.app.game.glassware.glasses[1].note != 2 { player.advance() }
+  var player = Player.playing(lobby_with_dare([Glass.new(:goblet, d4, 0)]))
+  var marks = Map<Int, Text>()
+  player.bring(Glass.new(:coupe, c4, 1))
+  while player.app.game.glassware.glasses[1].note != d4 { player.advance() }
 
   // She rings both to 60 or more, and then lets them fade.
   player.press("zz{left}{left} ")
@@ -105,14 +107,14 @@ fn shaken(kind: Kind, note: Int, sips: Sips, width: Int) -> Glass {
 
 test "whatever else is on its note, the heart has just its own wobble, and no other mark changes" {
   width = each(0..=3)
-  var player = Player.playing(lobby_with_dare([shaken(each(Kind.all), 4, 0, width)]))
+  var player = Player.playing(lobby_with_dare([shaken(each(Kind.all), e4, 0, width)]))
   expect player.screen().lines()[15].trim() == "{"(".repeat(width)}♥{")".repeat(width)}"
 
-  player.bring(shaken(:flute, each(2, 3, 5, 6), 0, each(0, 3)))
+  player.bring(shaken(:flute, each(d4, d_sharp4, f4, f_sharp4), 0, each(0, 3)))
   empty_marks = player.screen().lines()[15]
   for other_width in 0..=3 {
     for kind in Kind.all {
-      for sips in 0..=1 { player.bring(shaken(kind, 4, sips, other_width)) }
+      for sips in 0..=1 { player.bring(shaken(kind, e4, sips, other_width)) }
     }
 
     expect player.screen().lines()[15] == empty_marks
@@ -120,15 +122,15 @@ test "whatever else is on its note, the heart has just its own wobble, and no ot
 }
 
 test "a drink on the heart's note keeps its own mark and wobble, in the row below" {
-  var player = Player.playing(lobby_with_dare([Glass.new(:goblet, 4, 0)]))
-  player.bring(shaken(:flute, 4, 1, 2))
+  var player = Player.playing(lobby_with_dare([Glass.new(:goblet, e4, 0)]))
+  player.bring(shaken(:flute, e4, 1, 2))
   expect player.screen().lines()[15..=16].map(line => copy line.trim()) == ["♥", "((▼))"]
 }
 
 test "a neighbor's wider wobble hides neither the heart nor its wobble" {
-  var player = Player.playing(lobby_with_dare([Glass.new(:coupe, 4, 0)]))
-  player.bring(Glass.new(:flute, 5, 0))
-  player.press("{up}zz\x1b[C ")
+  var player = Player.playing(lobby_with_dare([Glass.new(:coupe, e4, 0)]))
+  player.bring(Glass.new(:flute, f4, 0))
+  player.press("{up}zz{right} ")
   player.wait(ticks: 21)
   expect player.picture().text_around(16, 15, 6) == "     (♥)(Y)))"
 }

@@ -1,4 +1,5 @@
 import ./band { risk_at }
+import ./notes { c4, c5, c6 }
 import ./pitch { Note, pitch_of }
 import ./staging { advance_to }
 
@@ -52,7 +53,7 @@ test "every glass comes into view, silence breaks none, and the bell rings at 90
 test "nothing happens after the bell" {
   var game = Intermission.new(1)
   advance_to(edit game, last_tick)
-  game.hold_loudly(12)
+  game.hold_loudly(c5)
   for _ in 0..100 { game.advance() }
   expect game.voice.breath == 1000 and game.tick == last_tick
 }
@@ -60,7 +61,7 @@ test "nothing happens after the bell" {
 test "while she keeps to notes that aren't shown as dangerous, nothing spills" (seed: u64) {
   var game = Intermission.new(seed), rng = random.new(seed)
   advance_to(edit game, rng.below(last_tick))
-  game.hold_loudly(rng.between(0, 24))
+  game.hold_loudly(rng.between(c4, c6))
   for _ in 0..100 {
     spills = game.glassware.bill.count(item => item.is_spill)
 

@@ -1,5 +1,6 @@
 // These read the whole screen as the player gets it, so they also notice if something hides a
 // glass.
+import ./notes { c5 }
 import ./player { Player, up, watch_two_games }
 import ./staging { lobby_with }
 
@@ -37,7 +38,7 @@ test "every whole glass in view shows its true note, vibration and limit, and no
 
 test "a glass's mark climbs to within one tick of its limit, and then it shatters" {
   (kind, last_mark) = each((Kind.flute, "49/50"), (:coupe, "69/70"), (:goblet, "89/90"))
-  var player = Player.playing(lobby_with([Glass.new(kind, 12, each(0, 1))], column: 30))
+  var player = Player.playing(lobby_with([Glass.new(kind, c5, each(0, 1))], column: 30))
   var marks = List<Text>()
   player.press("{up} ")
   while player.app.game.glassware.bill.is_empty() {
@@ -93,7 +94,7 @@ test "a glass's shape shows its kind, and how much drink is left" {
     (:goblet, ["┃   ┃", "┃▃▃▃┃", "┃▆▆▆┃", "┃███┃"]),
   )
   for sips, bowl in bowls {
-    var player = Player.playing(lobby_with([Glass.new(kind, 12, sips)], column: 30))
+    var player = Player.playing(lobby_with([Glass.new(kind, c5, sips)], column: 30))
     expect player.picture().text_around(30, 2, 2) == bowl
   }
 }

@@ -1,4 +1,5 @@
 import ./glass { Kind }
+import ./notes { c4, c5, c6, c_sharp5, d5, d_sharp5 }
 import ./player { Picture, Player, up, watch_two_games }
 import ./staging { lobby_with, place }
 
@@ -6,7 +7,7 @@ fn column_of_note(note: Int) -> Int { 4 + 3 * note }
 
 fn notes_marked(picture: Picture, row: Int, symbol: Char) -> Set<Int> {
   var notes = Set<Int>()
-  for note in 0..=24 {
+  for note in c4..=c6 {
     if picture.cell(column_of_note(note), row).symbol == symbol { notes.add(note) }
   }
 
@@ -15,7 +16,7 @@ fn notes_marked(picture: Picture, row: Int, symbol: Char) -> Set<Int> {
 
 test "the wobble on the scale and in the lobby widens at each quarter of the limit, and fades" {
   (sips, mark, row) = each((0, "Y", 15), (1, "▼", 16))
-  var player = Player.playing(lobby_with([Glass.new(each(Kind.all), 12, sips)], column: 30))
+  var player = Player.playing(lobby_with([Glass.new(each(Kind.all), c5, sips)], column: 30))
   var widths = List<Int>()
   player.press("{up} ")
 
@@ -28,7 +29,7 @@ test "the wobble on the scale and in the lobby widens at each quarter of the lim
     widths.push(width)
 
     // On a drink's right, the arrow for that sip takes the wobble's place.
-    on_scale = picture.text_around(column_of_note(12), row, 4).trim()
+    on_scale = picture.text_around(column_of_note(c5), row, 4).trim()
     expect on_scale.starts_with("{"(".repeat(width)}{mark}")
     if sips == 0 { expect on_scale.ends_with("Y{")".repeat(width)}") }
 
@@ -56,7 +57,7 @@ test "the scale marks just the whole glasses in view, and the band shows each no
     expect notes_marked(picture, 15, '♥') == dared
     expect notes_marked(picture, 15, 'Y') == empty.difference(dared)
     expect notes_marked(picture, 16, '▼') == full
-    for note in 0..=24 {
+    for note in c4..=c6 {
       (text, style) = match risk_at(game, note) {
         :still => ("───", paint.safe)
         :rings => ("~~~", paint.caution)
@@ -97,18 +98,18 @@ test "each note's name is below its place on the scale" {
 }
 
 test "each coming sip's arrow points to its new note, even where two arrows overlap" {
-  (first, second) = each((12, 13), (13, 12))
+  (first, second) = each((c5, c_sharp5), (c_sharp5, c5))
   var player = Player.playing(lobby_with([Glass.new(:coupe, first, 2)]))
   place(edit player.app.game, [Glass.new(:goblet, second, 2)], lane: :foyer)
   player.wait(ticks: 25)
-  expect notes_marked(player.picture(), 16, '»') == Set.of([14, 15])
+  expect notes_marked(player.picture(), 16, '»') == Set.of([d5, d_sharp5])
   player.wait(ticks: 25)
-  expect notes_marked(player.picture(), 16, '▼') == Set.of([14, 15])
+  expect notes_marked(player.picture(), 16, '▼') == Set.of([d5, d_sharp5])
 }
 
 test "a sip's arrow points to where the glass's mark then appears, in that mark's color" {
   sips = each(1..=3)
-  var player = Player.playing(lobby_with([Glass.new(each(Kind.all), 12, sips)]))
+  var player = Player.playing(lobby_with([Glass.new(each(Kind.all), c5, sips)]))
   player.wait(ticks: 25)
   before = player.picture()
   player.wait(ticks: 25)

@@ -2,6 +2,7 @@
 import ./glass { Glass }
 import ./intermission { Intermission }
 import ./lobby { Lane, Spot, Tick }
+import ./notes { a4, d5, f4, f_sharp4 }
 
 // Plays on to that tick. Nothing is drawn, so this is quicker than a Player's `wait`.
 pub fn advance_to(edit game: Intermission, tick: Tick) {
@@ -45,7 +46,7 @@ pub fn lobby_with_dare(glasses: [Glass]) -> Intermission {
 // A tray in each lane, with a drink and an empty glass on each.
 pub fn two_trays() -> Intermission {
   var game = lobby_with([])
-  place(edit game, [Glass.new(:coupe, 14, 0), Glass.new(:coupe, 6, 1)], column: 30)
-  place(edit game, [Glass.new(:goblet, 5, 2), Glass.new(:coupe, 9, 0)], column: 30, lane: :foyer)
+  place(edit game, [Glass.new(:coupe, d5, 0), Glass.new(:coupe, f_sharp4, 1)], column: 30)
+  place(edit game, [Glass.new(:goblet, f4, 2), Glass.new(:coupe, a4, 0)], column: 30, lane: :foyer)
   game
 }

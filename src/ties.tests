@@ -3,10 +3,9 @@ import random
 import ./bill { Streak }
 import ./glass { Glass, Kind, Sips, ringing_at }
 import ./intermission { Intermission }
+import ./notes { c5 }
 import ./player { Player }
 import ./staging { lobby_with }
-
-const c5 = 12
 
 // Each item of the bill, as its kind, its tip and its charge.
 fn Player.items(self) -> List<(Kind, Int, Int)> {

@@ -1,3 +1,4 @@
+import ./notes { c5, e5, f5 }
 import ./pitch { name_of }
 import ./player { Player, down, left, right, shift_left, shift_right, up }
 import ./staging { advance_to, lobby_with, two_trays }
@@ -5,7 +6,7 @@ import ./staging { advance_to, lobby_with, two_trays }
 test "the keys steer her aim and her loudness" {
   var player = Player.new()
   player.press("{right}{right}{left}x{shift_right}z{down}{down}{up}")
-  expect player.app.game.voice.aim == 17 and player.screen().contains("[mf]")
+  expect player.app.game.voice.aim == f5 and player.screen().contains("[mf]")
 }
 
 test "each steering key moves her aim by its own step" {
@@ -13,7 +14,7 @@ test "each steering key moves her aim by its own step" {
     each((left, -1), (right, 1), ("z", -4), ("x", 4), (shift_left, -4), (shift_right, 4))
   var player = Player.new()
   player.press(key)
-  expect player.app.game.voice.aim == 12 + step
+  expect player.app.game.voice.aim == c5 + step
 }
 
 test "she moves along the scale once she sings" {
@@ -226,9 +227,9 @@ test "every frame of a riotous game can be drawn" {
 test "with Caps Lock on she can swoop, belt, pause, ask for the bill, replay and quit" {
   var player = Player.new()
   player.press("X")
-  expect player.app.game.voice.aim == 16
+  expect player.app.game.voice.aim == e5
   player.press("ZB")
-  expect player.app.game.voice.aim == 12 and player.screen().contains("belting!")
+  expect player.app.game.voice.aim == c5 and player.screen().contains("belting!")
   player.press("P")
   expect player.app.scene is :paused
   player.press("P")

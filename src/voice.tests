@@ -1,3 +1,5 @@
+import ./notes { c4 }
+
 // Returns how many ticks a full breath lasts.
 fn longest_phrase(loudness: Loudness) -> Int {
   var voice = Voice { loudness, activity: :singing }, ticks = 0
@@ -29,7 +31,7 @@ test "her aim and her loudness stop at their ends" {
   expect voice.aim == top_note and voice.loudness is :fortissimo
   voice.steer(-100)
   for _ in 0..5 { voice.soften() }
-  expect voice.aim == 0 and voice.loudness is :piano
+  expect voice.aim == c4 and voice.loudness is :piano
 }
 
 test "after she runs out of breath, she can't sing until she has recovered" {
