@@ -148,6 +148,22 @@ test review {
   1500 => "La Divina! The glazier sends roses."
 }
 
+// Spills two flutes, a coupe and this glass in one belt, and returns the last line of the bill.
+fn verdict_after_belt(kind: Kind, sips: Int) -> Text {
+  flutes = List.filled(2, Glass.new(:flute, c5, 1))
+  glasses = flutes + [Glass.new(:coupe, c5, 2), Glass.new(kind, c5, sips)]
+  var player = Player.playing(lobby_with(glasses))
+  player.press("b")
+  player.wait(ticks: 5)
+  player.press("q")
+  player.squeezed_rows()[20]
+}
+
+test verdict_after_belt {
+  :coupe, 2  => "The manager would like a word. Madame owes 300"
+  :goblet, 3 => "Madame is barred from the building. Madame owes 302"
+}
+
 fn foot_of(edit player: Player) -> List<Text> { player.squeezed_rows()[18..=20] }
 
 test "a prize goes into her purse at once, and onto its glass's line, and no streak multiplies it" {

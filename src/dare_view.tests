@@ -42,6 +42,14 @@ test "the line says what she won, and the next dare is for more" {
   expect line_of(edit player) == "♥ Dare: just the flute on E5, at p, for 60 crowns. 7 seconds left"
 }
 
+test "the remark under a won glass leaves out the prize, and the header has both" {
+  var player = Player.playing(lobby_with_dare([Glass.new(:coupe, e4, 0)]))
+  player.shatter(e4)
+  expect player.squeezed_rows()[6].contains("Brava +11")
+  expect line_of(edit player) == "Dare won! The prize is 40 crowns."
+  expect player.squeezed_rows()[0].ends_with(" 51 crowns")
+}
+
 test "another glass may break in tick 150, but in tick 151 it loses the dare and the hearts go" {
   (tick, hearts) = each((150, 3), (151, 0))
   var player = Player.playing(lobby_with_dare([Glass.new(:coupe, e4, 0), Glass.new(:flute, c5, 0)]))

@@ -113,3 +113,26 @@ test "a straw bends into just those glasses that are about to be sipped" {
 
   expect lanes.size == 2
 }
+
+// What's in one row of the gallery, at the first glass.
+fn Player.at_first_glass(edit self, row: Int) -> Text {
+  center = @app.game.spots[0].column(@app.game.tick)
+  @picture().text_around(center, top_of(:gallery) + row, 5).trim()
+}
+
+test "a breakage gets a remark and two shocked looks for 40 ticks, and then just its remains stay" {
+  (sips, remark, remains, drips) =
+    each((0, "Brava +7", ".▵▴▵.", ""), (1, "EEK! -72", "▁▂▴▂▁", "╵ ┆ ╵"))
+  var player = Player.playing(lobby_with([Glass.new(:flute, c5, sips)], column: 30))
+  player.press(" ")
+  player.wait_until(16)
+  expect player.app.game.glassware.bill.is_empty()
+  for tick in 17..=56 {
+    player.wait_until(tick)
+    expect player.at_first_glass(reading_row) == remark and player.screen().count("(O□O)") == 2
+  }
+
+  player.wait_until(57)
+  expect player.at_first_glass(reading_row) == drips and not player.screen().contains("(O□O)")
+  expect player.at_first_glass(glass_row + 2) == remains
+}

@@ -66,6 +66,24 @@ test "a seed has to be a whole number" {
   expect main() == 2
 }
 
+test "the largest seed is followed by 0" {
+  run_as_written()
+  Env.arguments = ["--seed", "18446744073709551615"]
+  for at, key in ["\r", "q", "\r", "q", "q"] { Stdin.after(1s + 100ms * at, key) }
+  expect main() == 0
+  [first, second] = take_screens().filter(screen => screen.contains("Bill for")) else {
+    panic("there are two bills")
+  }
+
+  expect first.contains("performance no. 18446744073709551615\n")
+  expect second.contains("performance no. 0\n")
+}
+
+test "a seed beyond the largest is refused" {
+  Env.arguments = ["--seed", "18446744073709551616"]
+  expect main() == 2 and Log.lines.any(line => line.contains("--seed is out of range"))
+}
+
 // A terminal that takes this long over each frame in turn, and after those takes no time.
 shared type SlowOutput { delays: List<Duration> }
 

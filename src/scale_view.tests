@@ -1,6 +1,6 @@
 import ./glass { Kind }
 import ./notes { c4, c5, c6, c_sharp5, d5, d_sharp5 }
-import ./player { Picture, Player, up, watch_two_games }
+import ./player { Cell, Picture, Player, down, up, watch_two_games }
 import ./staging { lobby_with, place }
 
 fn column_of_note(note: Int) -> Int { 4 + 3 * note }
@@ -134,4 +134,34 @@ test "every coming sip has an arrowhead, unless a drink's mark is there, and not
 
     expect notes_marked(picture, 16, '»') == coming.difference(notes_marked(picture, 16, '▼'))
   })
+}
+
+// What's in the row of her face, with the notes that she sings.
+fn Player.face(edit self) -> Text { @screen().lines()[20].trim() }
+
+test "the breath meter turns red below a quarter, and she sings on until it's spent" {
+  var player = Player.playing(lobby_with([]))
+  player.press(" ")
+  for (tick, style) in [(125, paint.safe), (126, paint.danger)] {
+    player.wait_until(tick)
+    expect player.screen().lines()[22].count("■") == 7
+    for column in 8..15 {
+      expect player.picture().cell(column, 22) == Cell { symbol: '■', color: style.color }
+    }
+  }
+
+  player.wait_until(166)
+  expect player.screen().contains(" singing ")
+  player.wait_until(167)
+  expect player.screen().contains(" out of breath! ") and player.face() == "(×~×)"
+}
+
+test "her face and the notes around it show how loudly she sings" {
+  var player = Player.playing(lobby_with([]))
+  expect player.face() == "(˘‿˘)"
+  player.press("{down}{down} ")
+  for expected in ["♪ (˘.˘) ♪", "♪ ♪ (˘o˘) ♪ ♪", "♪ ♪ ♪ (^O^) ♪ ♪ ♪", "♪ ♪ ♪ ♪ (>O<) ♪ ♪ ♪ ♪"] {
+    expect player.face() == expected
+    player.press(up)
+  }
 }

@@ -140,6 +140,28 @@ test "a pause stops the game and shows the program" {
   expect player.screen() == before
 }
 
+test "Space begins the game without singing, and Space or Enter ends a pause without a breath" {
+  var player = Player.at_opening()
+  player.press(" ")
+  player.wait(ticks: 1)
+  expect player.app.game.tick == 1 and player.screen().contains(" breathing ")
+  player.press(" ")
+  expect player.screen().contains(" singing ")
+  player.press("p")
+  player.press(each(" ", "\r"))
+  player.wait(ticks: 1)
+  expect player.app.game.tick == 2 and player.screen().contains(" singing ")
+}
+
+test "the clock turns red for the last ten seconds" {
+  (tick, clock, style) =
+    each((1999, "Bell in 0:11", paint.plain), (2000, "Bell in 0:10", paint.danger))
+  var player = Player.playing(lobby_with([], tick: tick))
+  picture = player.picture()
+  expect picture.text_around(36, 0, 6).trim() == clock
+  for column in 30..42 { expect picture.cell(column, 0).color == style.color }
+}
+
 test "q asks for the bill during a pause too" {
   var player = Player.playing(two_trays())
   player.press("{right}{right} ")
