@@ -163,8 +163,11 @@ In src/, the rules know nothing about the screen:
 | drawing | Whether the terminal has taken the last frame |
 | band | How each note on the scale is rated, and the proof of what that promises |
 | sweep | The proof of rule 5, which the game doesn't run |
-| player.tests | The player that the screen's tests share |
+| notes.tests, staging.tests, player.tests | The notes, the scenes and the player that the tests share |
 | belt.tests | Belts played at the keyboard, and a plain version of her breath |
 | ties.tests | Glasses that break in the same tick |
-| dare_model.tests | A plain version of the dares, which follows each of the playtests |
-| playtest.tests | Whole games, which check the balance after a change to the numbers |
+| dare_model.tests | A plain version of the dares |
+| styles.tests | Simulated players, for the three files below |
+| playtest.tests | The balance of whole games |
+| audit.tests | The dares, the bill and the prizes of whole games |
+| recorded.tests | Recorded sums, which notice any change in how a seed plays |
