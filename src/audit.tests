@@ -1,5 +1,4 @@
 // Checks that the dares, the bill and the prizes keep to the rules in whole games of every style.
-import ./bill
 import ./dare_model { Model }
 import ./intermission { Intermission }
 import ./styles { Style, watch_game }
@@ -38,7 +37,8 @@ fn expect_prizes_paid_as_earned(game: Intermission) {
     if is_earned { prizes += dare.prize }
   }
 
-  expect game.dares.open is none and game.purse() == bill.balance(items) + prizes
+  expect game.dares.open is none
+  expect game.purse() == items.sum(item => item.tip - item.charge()) + prizes
 }
 
 test "the games of playtest.tests and recorded.tests keep to the rules" {

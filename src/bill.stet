@@ -72,8 +72,3 @@ pub fn Item.new(glass_id: Size, broken: Glass, tick: Int, streak_before: Streak)
 }
 
 pub fn total_charges(items: [Item]) -> Int { items.sum(item => item.charge()) }
-
-pub fn total_tips(items: [Item]) -> Int { items.sum(item => item.tip) }
-
-// This leaves out the prizes for dares.
-pub fn balance(items: [Item]) -> Int { total_tips(items) - total_charges(items) }

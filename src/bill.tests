@@ -4,7 +4,7 @@ test "an empty glass earns more as the streak grows, up to five times" {
   coupe = Glass.new(:coupe, g4, 0)
   items = [0, 1, 4, 5].map(streak => Item.new(0, coupe, 0, streak))
   expect items.map(item => item.tip) == [15, 30, 75, 75]
-  expect total_charges(items) == 16 and balance(items) == 179
+  expect total_charges(items) == 16
 }
 
 test "a spill is charged for the glass, the drink and the cleaning, and ends the streak" {

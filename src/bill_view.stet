@@ -1,7 +1,6 @@
 // The itemized bill that ends an intermission.
 import extra/tui { Frame, Style }
 import ./bill { Item }
-import ./dare { Prize }
 import ./glass { Kind }
 import ./intermission { Intermission }
 import ./lobby { clock_text, ticks_per_second }
@@ -24,12 +23,12 @@ table description(kind: Kind, is_spill: Bool) -> Str {
   :goblet | true  => "Goblet of claret"
 }
 
-// A careful player takes home about 800 crowns if she ignores the dares, and 1300 if she goes for
-// them.
-fn review(balance: Int) -> Str {
-  match balance {
-    _ if balance < -300 => "Madame is barred from the building."
-    _ if balance < 0 => "The manager would like a word."
+// In the playtests, a careful player takes home 810 crowns on average if she ignores the dares, and
+// 1184 if she goes for them.
+fn review(purse: Int) -> Str {
+  match purse {
+    _ if purse < -300 => "Madame is barred from the building."
+    _ if purse < 0 => "The manager would like a word."
     0 => "Nothing gained. How very dull."
     1..=299 => "A promising little tinkle."
     300..=999 => "The waiters have learned to flinch."
@@ -50,7 +49,7 @@ pub fn draw_bill(edit frame: Frame, game: Intermission, first_item: Size, seed: 
   page = items[first_item..].first_items(items_per_page)
   for row, item in page {
     style = if item.is_spill { paint.danger } else { paint.crystal }
-    text = item_line(first_item + row + 1, item, game.dares.prize_for(item.glass_id))
+    text = item_line(game, first_item + row + 1, item)
     frame.put(margin, first_item_row + row, text, style)
   }
 
@@ -74,16 +73,15 @@ fn line(number: Str, time: Str, note: Str, item: Str, amounts: [Text; 4]) -> Tex
   "{number.pad_start(3)}  {time}  {note.pad_end(4)}  {item.pad_end(21)}{columns}"
 }
 
-fn item_line(number: Int, item: Item, prize: Prize?) -> Text {
+fn item_line(game: Intermission, number: Int, item: Item) -> Text {
   var name: Text = description(item.kind, item.is_spill)
   if item.streak > 1 { name.add(" {"★".repeat(item.streak)}") }
-  if prize is not none { name.add(" ♥") }
-  tips = item.tip + (prize else 0)
+  if game.dares.prize_for(item.glass_id) is not none { name.add(" ♥") }
   line("{number}", clock_text(item.tick / ticks_per_second), name_of(item.note), name, [
     amount(item.for_glass),
     amount(item.for_drink),
     amount(item.for_cleaning),
-    amount(tips),
+    amount(game.earned_by(item)),
   ])
 }
 
@@ -109,15 +107,14 @@ fn draw_totals(edit frame: Frame, game: Intermission) {
   record = "Dares won: {dares.count_won()} of {dares.count_made()}, for {dares.winnings()} crowns"
   frame.put(margin, totals_row + 2, record, paint.plain)
 
-  balance = game.purse()
-  tips = bill.total_tips(items) + dares.winnings()
-  frame.put(margin, totals_row + 3, review(balance), bold(paint.gown))
-  draw_total(edit frame, totals_row + 1, "Tips from admirers", tips, paint.plain)
+  purse = game.purse()
+  frame.put(margin, totals_row + 3, review(purse), bold(paint.gown))
+  draw_total(edit frame, totals_row + 1, "Tips from admirers", game.earnings(), paint.plain)
   draw_total(edit frame, totals_row + 2, "Less charges", bill.total_charges(items), paint.plain)
-  if balance < 0 {
-    draw_total(edit frame, totals_row + 3, "Madame owes", -balance, bold(paint.danger))
+  if purse < 0 {
+    draw_total(edit frame, totals_row + 3, "Madame owes", -purse, bold(paint.danger))
   } else {
-    draw_total(edit frame, totals_row + 3, "Madame takes home", balance, bold(paint.gold))
+    draw_total(edit frame, totals_row + 3, "Madame takes home", purse, bold(paint.gold))
   }
 }
 

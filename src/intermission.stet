@@ -3,7 +3,7 @@ part tick, trays
 
 import random { Rng }
 import ./admirers { choose_glass }
-import ./bill
+import ./bill { Item }
 import ./catering { load_tray }
 import ./dare { Dares }
 import ./glass { Glass, Kind, after_hearing, is_retuned_fairly }
@@ -37,8 +37,6 @@ pub fn Intermission.without_trays(seed: u64) -> Intermission {
 
 pub fn Intermission.is_over(self) -> Bool { @tick == last_tick }
 
-pub fn Intermission.purse(self) -> Int { bill.balance(@glassware.bill) + @dares.winnings() }
-
 pub fn Intermission.is_in_view(self, id: Size) -> Bool { @spots[id].is_in_view(@tick) }
 
 pub fn Intermission.whole_glasses_in_view(self) -> List<Glass> {
@@ -58,3 +56,14 @@ pub fn Intermission.whole_glasses_in_view(self) -> List<Glass> {
 
   found
 }
+
+// What the admirers gave her for one glass: its tip, and its prize if it won a dare. This is the
+// only place where prizes join her money.
+pub fn Intermission.earned_by(self, item: Item) -> Int {
+  item.tip + (@dares.prize_for(item.glass_id) else 0)
+}
+
+pub fn Intermission.earnings(self) -> Int { @glassware.bill.sum(item => @earned_by(item)) }
+
+// Her score, which is negative if she owes.
+pub fn Intermission.purse(self) -> Int { @earnings() - bill.total_charges(@glassware.bill) }

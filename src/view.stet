@@ -160,10 +160,10 @@ fn draw_header(edit stage: Frame, game: Intermission) {
   streak = game.glassware.streak
   if streak > 0 { stage.put(47, 0, "Streak {"★".repeat(streak)}", paint.gold) }
 
-  balance = game.purse()
-  purse = "{balance} crowns"
-  purse_style = if balance < 0 { paint.danger } else { paint.gold }
-  stage.put(stage_columns - 1 - purse.size, 0, purse, paint.bold(purse_style))
+  purse = game.purse()
+  purse_text = "{purse} crowns"
+  purse_style = if purse < 0 { paint.danger } else { paint.gold }
+  stage.put(stage_columns - 1 - purse_text.size, 0, purse_text, paint.bold(purse_style))
 }
 
 fn draw_keys(edit stage: Frame, keys: [(Str, Str)], gap: Size = 3) {
