@@ -6,9 +6,7 @@ import ./staging { advance_to, lobby_before_dare, lobby_with, lobby_with_dare, p
 
 fn empty(kind: Kind, note: Int) -> Glass { Glass.new(kind, note, 0) }
 
-fn dared_note(game: Intermission) -> Int? {
-  game.dares.open.map(dare => Int(game.glassware.glasses[dare.glass_id].note))
-}
+fn dared_note(game: Intermission) -> Int? { game.dared_glass().map(glass => Int(glass.note)) }
 
 fn first_dare(glasses: [Glass]) -> Int? { dared_note(lobby_with_dare(glasses)) }
 
@@ -95,7 +93,7 @@ test "a dare can be made at tick 2075 and won as the bell rings, but none at tic
 fn terms_at_125(take game: Intermission) -> Text? {
   var later = game
   advance_to(edit later, 125)
-  glass = later.glassware.glasses[(try later.dares.open).glass_id]
+  glass = try later.dared_glass()
   "{glass.kind.name} on {name_of(glass.note)}, at {glass.softest_to_break().mark}"
 }
 

@@ -2,8 +2,8 @@
 import ./glass { Glass }
 import ./notes { c4, c5, c6, e4, e5, g_sharp4, g_sharp5 }
 import ./player { Player, down, squeezed, up }
-import ./staging { lobby_with, lobby_with_dare }
 import ./dare
+import ./staging { lobby_with, lobby_with_dare }
 
 const page_up = "\x1b[5~"
 const page_down = "\x1b[6~"

@@ -2,8 +2,9 @@
 // ended.
 import extra/tui { Frame, Style }
 import ./dare { Dare, PastDare }
+import ./glass { Glass }
 import ./intermission { Intermission }
-import ./lobby { ticks_per_second }
+import ./lobby { Tick, ticks_per_second }
 import ./paint { bold, put_centered, stage_columns }
 import ./pitch { name_of }
 
@@ -11,8 +12,8 @@ const dare_row = 14  // on the foyer's carpet, where it hides no glass
 const ticks_of_news = 50
 
 pub fn draw_dare(edit frame: Frame, game: Intermission) {
-  if game.dares.open is some(dare) {
-    draw_line(edit frame, terms(game, dare), paint.rose)
+  if game.dares.open is some(dare) and game.dared_glass() is some(glass) {
+    draw_line(edit frame, terms(dare, glass, game.tick), paint.rose)
   } else if game.dares.past.last() is some(past) and game.tick - past.ended_at < ticks_of_news {
     draw_line(edit frame, news(past), if past.outcome is :won { paint.gold } else { paint.caution })
   }
@@ -22,10 +23,9 @@ fn draw_line(edit frame: Frame, text: Str, style: Style) {
   put_centered(edit frame, stage_columns / 2, dare_row, "  {text}  ", bold(style))
 }
 
-fn terms(game: Intermission, dare: Dare) -> Text {
-  glass = game.glassware.glasses[dare.glass_id]
+fn terms(dare: Dare, glass: Glass, tick: Tick) -> Text {
   target = "{glass.kind.name} on {name_of(glass.note)}, at {glass.softest_to_break().mark}"
-  seconds = (dare.deadline() - game.tick).ceil_div(ticks_per_second).with_noun("second", "seconds")
+  seconds = (dare.deadline() - tick).ceil_div(ticks_per_second).with_noun("second", "seconds")
   "♥ Dare: just the {target}, for {dare.prize} crowns. {seconds} left"
 }
 

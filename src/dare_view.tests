@@ -150,7 +150,8 @@ test "in whole games, the hearts mark just the dared glass, and the line names i
     expect hearts == if game.dares.open is none { 0 } else { 3 }
 
     dare = game.dares.open else return
-    (glass, spot) = (game.glassware.glasses[dare.glass_id], game.spots[dare.glass_id])
+    glass = game.dared_glass() else panic("an open dare names a glass")
+    spot = game.spots[dare.glass_id]
     expect picture.cell(spot.column(game.tick), if spot.lane is :gallery { 1 } else { 8 }).symbol
       == '♥'
     expect picture.cell(4 + 3 * glass.note, 15).symbol == '♥'

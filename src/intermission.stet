@@ -39,6 +39,11 @@ pub fn Intermission.is_over(self) -> Bool { @tick == last_tick }
 
 pub fn Intermission.is_in_view(self, id: Size) -> Bool { @spots[id].is_in_view(@tick) }
 
+// The glass that the open dare names, if a dare is open.
+pub fn Intermission.dared_glass(self) -> Glass? {
+  @dares.open.map(dare => @glassware.glasses[dare.glass_id])
+}
+
 pub fn Intermission.whole_glasses_in_view(self) -> List<Glass> {
   claim every id, glass in @glassware.glasses {
     if @is_in_view(id) and not glass.is_broken() { result.has(glass) }

@@ -31,26 +31,39 @@ pub fn draw_scale(edit frame: Frame, game: Intermission) {
   draw_meters(edit frame, game.voice)
 }
 
-// Marks each glass above its note, so that the player needn't look away from the scale. The marks
-// are drawn last, so that no wobble hides one, and the dared glass goes on top of the others.
+// How one glass is shown on the scale.
+data Mark { glass: Glass, symbol: Str, style: tui.Style }
+
+// Marks each glass above its note, so that the player needn't look away from the scale. Each layer
+// hides the one before it: first the wobbles, then the sips' arrows, and then the marks themselves.
 fn draw_glass_marks(edit frame: Frame, game: Intermission) {
-  glasses = game.whole_glasses_in_view().sorted_by(glass => wobble(glass))
-  dared = game.dares.open.map(dare => game.glassware.glasses[dare.glass_id])
-  for glass in glasses {
-    is_under_heart = glass.is_empty() and dared?.note == glass.note
-    if not is_under_heart { draw_wobble(edit frame, glass) }
-  }
-
-  if dared is some(glass) { draw_wobble(edit frame, glass) }
-
+  marks = marks_from_back_to_front(game)
+  for mark in marks { draw_wobble(edit frame, mark.glass) }
   draw_coming_sips(edit frame, game)
-  for glass in glasses {
-    mark = if glass.is_empty() { "Y" } else { "▼" }
-    frame.put(column_of(pitch_of(glass.note)), row_of(glass), mark, bold(paint.of_glass(glass)))
+  for mark in marks {
+    frame.put(column_of(pitch_of(mark.glass.note)), row_of(mark.glass), mark.symbol, mark.style)
+  }
+}
+
+// Where wobbles overlap, the later one shows. So the widest come last, since they're the nearest to
+// breaking. The heart comes after them all, and takes the place of every empty glass on its note,
+// so that no other glass's wobble can be taken for its own.
+fn marks_from_back_to_front(game: Intermission) -> List<Mark> {
+  glasses = game.whole_glasses_in_view().sorted_by(glass => wobble(glass))
+  var marks = glasses.map(glass => usual_mark(glass))
+  if game.dared_glass() is some(dared) {
+    marks.retain(mark => not (mark.glass.is_empty() and mark.glass.note == dared.note))
+    marks.push(Mark { glass: dared, symbol: "♥", style: bold(paint.rose) })
   }
 
-  if dared is some(glass) {
-    frame.put(column_of(pitch_of(glass.note)), empty_row, "♥", bold(paint.rose))
+  marks
+}
+
+fn usual_mark(glass: Glass) -> Mark {
+  Mark {
+    glass,
+    symbol: if glass.is_empty() { "Y" } else { "▼" },
+    style: bold(paint.of_glass(glass)),
   }
 }
 

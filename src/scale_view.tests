@@ -53,7 +53,7 @@ test "the scale marks just the whole glasses in view, and the band shows each no
     }
 
     var dared = Set<Int>()
-    if game.dares.open is some(dare) { dared.add(game.glassware.glasses[dare.glass_id].note) }
+    if game.dared_glass() is some(glass) { dared.add(glass.note) }
     expect notes_marked(picture, 15, '♥') == dared
     expect notes_marked(picture, 15, 'Y') == empty.difference(dared)
     expect notes_marked(picture, 16, '▼') == full

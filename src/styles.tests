@@ -23,7 +23,7 @@ fn nearest_target(game: Intermission, style: Style) -> Note? {
 
 // Sets her loudness for the open dare, if there is one, and returns the note to go for.
 fn take_up_dare(edit game: Intermission) -> Note? {
-  dared = game.dares.open.map(dare => game.glassware.glasses[dare.glass_id])
+  dared = game.dared_glass()
   loudness = dared?.softest_to_break() else :fortissimo
   while Int(game.voice.loudness) < Int(loudness) { game.voice.swell() }
   while Int(game.voice.loudness) > Int(loudness) { game.voice.soften() }
