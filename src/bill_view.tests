@@ -1,15 +1,38 @@
 // These compare the bill that the player reads with the glasses that broke, and not with its items.
 import ./glass { Glass }
 import ./notes { c4, c5, c6, e4, e5, g_sharp4, g_sharp5 }
-import ./player { Player, down, squeezed, up }
 import ./dare
-import ./staging { lobby_with, lobby_with_dare }
+import ./player { Player, down, right, squeezed, up }
+import ./staging { lobby_with, lobby_with_dare, two_trays }
 
 const page_up = "\x1b[5~"
 const page_down = "\x1b[6~"
 
 fn page_of(edit player: Player) -> List<Text> {
   player.squeezed_rows()[4..17].filter(row => not row.is_empty())
+}
+
+test "the bill itemizes an empty glass and a spill, and adds them up" {
+  var player = Player.playing(two_trays())
+  player.press("{right}{right} ")
+  player.wait(ticks: 35)
+  player.press("zz{right}")
+  player.wait(ticks: 60)
+  player.press("q")
+  lines = player.squeezed_rows()
+  expect lines[4] == "1 0:01 D5 Empty coupe 4 · · 15"
+  expect lines[5] == "2 0:03 G4 Goblet of claret 5 5 60 ·" and lines[6] == ""
+  expect lines[18] == "1 empty, 1 spilled Tips from admirers 15"
+  expect lines[19] == "Dares won: 0 of 0, for 0 crowns Less charges 74"
+    and lines[20] == "The manager would like a word. Madame owes 59"
+}
+
+test "a clean performance ends in profit, with a kind review" {
+  var player = Player.playing(two_trays())
+  player.press("{right}{right} ")
+  player.wait(ticks: 50)
+  player.press("q")
+  expect player.squeezed_rows()[20] == "A promising little tinkle. Madame takes home 11"
 }
 
 // Breaks all of these glasses, which ring at C5, in one breath, and asks for the bill.
@@ -74,6 +97,24 @@ test "the arrows and the page keys go through a bill of any length and back, and
       first = (first + change).clamp(1, max(total - 12, 1))
     }
   }
+}
+
+test "scrolling through a long bill shows each broken glass exactly once" {
+  var player = Player.new(), shown = Map<Int, Text>()
+  player.wreck_the_lobby()
+  for _ in 0..100 {
+    for line in player.screen().lines()[4..17] {
+      words = line.words().list()
+      shown[words[0].to_int() else panic("each item has a number")] = words[2]
+    }
+
+    player.press(down)
+  }
+
+  broken = player.app.game.glassware.glasses.filter(glass => glass.is_broken())
+  expect broken.size > 2 * items_per_page
+  expect shown.values().sorted() == broken.map(glass => name_of(glass.note)).sorted()
+  expect player.screen().contains("↑ {broken.size - items_per_page} more")
 }
 
 test "an empty bill says so, however it's scrolled" {

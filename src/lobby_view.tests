@@ -1,8 +1,8 @@
 // These read the whole screen as the player gets it, so they also notice if something hides a
 // glass.
 import ./notes { c5 }
-import ./player { Player, up, watch_two_games }
-import ./staging { lobby_with }
+import ./player { Player, left, right, up, watch_two_games }
+import ./staging { lobby_with, two_trays }
 
 // As NOTES.md gives them.
 table limit_of(kind: Kind) -> Int {
@@ -13,6 +13,13 @@ table limit_of(kind: Kind) -> Int {
 
 const note_names =
   "C4 C#4 D4 D#4 E4 F4 F#4 G4 G#4 A4 A#4 B4 C5 C#5 D5 D#5 E5 F5 F#5 G5 G#5 A5 A#5 B5 C6"
+
+test "each glass is marked with its note, its vibration and its limit" {
+  var player = Player.playing(two_trays())
+  lines = player.screen().lines()
+  expect lines[0].contains("Bell in 1:30") and lines[0].contains(" 0 crowns")
+  expect lines[5].contains("F#4 ══════ D5") and lines[6].contains("0/70       0/70")
+}
 
 test "every whole glass in view shows its true note, vibration and limit, and no broken one does" {
   var kinds_near_limit = List<Kind>(), wrecks = 0
@@ -49,6 +56,19 @@ test "a glass's mark climbs to within one tick of its limit, and then it shatter
 
   expect marks[0] == " 0/{limit_of(kind)}" and marks.is_sorted() and marks.last() == last_mark
   expect player.screen().contains("✶") and not player.screen().contains("/{limit_of(kind)}")
+}
+
+test "a glass's wobble widens until it shatters" {
+  var player = Player.playing(two_trays()), widths = List<Int>()
+  player.press("{right}{right} ")
+  while player.app.game.glassware.bill.is_empty() {
+    widths.push(player.screen().lines()[2].count(")"))
+    player.wait(ticks: 1)
+  }
+
+  widths.dedup()
+  expect widths == [0, 1, 2, 3]
+  expect player.screen().contains("Brava +11") and player.screen().contains("11 crowns")
 }
 
 // The colors from 232 up are the terminal's grays.
@@ -112,6 +132,14 @@ test "a straw bends into just those glasses that are about to be sipped" {
   })
 
   expect lanes.size == 2
+}
+
+test "a spill shocks the waiter and costs money" {
+  var player = Player.playing(two_trays())
+  player.press("z{left}{left} ")
+  player.wait(ticks: 50)
+  expect player.screen().contains("EEK! -71") and player.screen().contains("(O□O)")
+  expect player.screen().contains("-71 crowns")
 }
 
 // What's in one row of the gallery, at the first glass.

@@ -1,7 +1,7 @@
 import ./glass { Kind }
 import ./notes { c4, c5, c6, c_sharp5, d5, d_sharp5 }
 import ./player { Cell, Picture, Player, down, up, watch_two_games }
-import ./staging { lobby_with, place }
+import ./staging { lobby_with, place, two_trays }
 
 fn column_of_note(note: Int) -> Int { 4 + 3 * note }
 
@@ -44,6 +44,17 @@ test "the wobble on the scale and in the lobby widens at each quarter of the lim
   expect widths.first_items(6) == [0, 1, 2, 3, 2, 1]
 }
 
+test "the scale marks each glass in view, and the red band widens as she gets louder" {
+  var player = Player.playing(two_trays())
+  player.press(down)
+  lines = player.screen().lines()
+  expect lines[15].trim_end() == "                               Y              Y"
+  expect lines[16].trim_end() == "                   ▼  ▼"
+  expect lines[17].starts_with("   ────────────~~~~~~▓▓▓~~~──────")
+  player.press("{up}{up}")
+  expect player.screen().lines()[17].starts_with("   ────────────▓▓▓▓▓▓▓▓▓▓▓▓──────")
+}
+
 test "the scale marks just the whole glasses in view, and the band shows each note's risk" {
   watch_two_games((game, picture) => {
     var empty = Set<Int>(), full = Set<Int>()
@@ -70,31 +81,15 @@ test "the scale marks just the whole glasses in view, and the band shows each no
   })
 }
 
-test "the helmet, the meters and the header follow the game" {
-  watch_two_games((game, picture) => {
-    voice = game.voice
-    column = column_of_note(voice.pitch / 100) + if voice.pitch % 100 == 0 { 0 } else { 2 }
-    expect picture.cell(column, 19).symbol == '▲'
-
-    meters = picture.text_around(40, 22, 40)
-    expect meters.count("■") == (voice.breath + 39) / 40
-    expect meters.contains("[{voice.loudness.mark}]")
-    expect meters.contains("singing") == (voice.activity is :singing)
-
-    header = picture.text_around(40, 0, 40)
-    seconds = 90 - game.tick / 25
-    purse = game.glassware.bill.sum(
-      item => item.tip - item.for_glass - item.for_drink - item.for_cleaning
-    ) + game.dares.past.filter(past => past.outcome is :won).sum(past => Int(past.dare.prize))
-    expect header.contains("Bell in {seconds / 60}:{(seconds % 60).zero_pad(2)}")
-    expect header.contains(" {purse} crowns") and header.count("★") == game.glassware.streak
-  })
-}
-
-test "each note's name is below its place on the scale" {
-  var player = Player.new()
-  expect player.screen().lines()[18].trim_end()
-    == "    C4 C# D  D# E  F  F# G  G# A  A# B  C5 C# D  D# E  F  F# G  G# A  A# B  C6"
+test "a straw and an arrow warn of a sip, which then moves the glass and the gaps" {
+  var player = Player.playing(two_trays())
+  player.wait(ticks: 25)
+  lines = player.screen().lines()
+  expect lines[1].contains("╭──────") and lines[16].contains("▼··▼··»··»")
+  expect lines[17].starts_with("   ────────────~~~▓▓▓▓▓▓~~~──────")
+  player.wait(ticks: 25)
+  expect player.screen().lines()[5].contains("G#4") and not player.screen().contains("»")
+  expect player.screen().lines()[17].starts_with("   ──────────────────~~~▓▓▓~~~───")
 }
 
 test "each coming sip's arrow points to its new note, even where two arrows overlap" {
@@ -134,6 +129,50 @@ test "every coming sip has an arrowhead, unless a drink's mark is there, and not
 
     expect notes_marked(picture, 16, '»') == coming.difference(notes_marked(picture, 16, '▼'))
   })
+}
+
+test "each note's name is below its place on the scale" {
+  var player = Player.new()
+  expect player.screen().lines()[18].trim_end()
+    == "    C4 C# D  D# E  F  F# G  G# A  A# B  C5 C# D  D# E  F  F# G  G# A  A# B  C6"
+}
+
+test "she moves along the scale once she sings" {
+  var player = Player.new()
+  player.press("x")
+  player.wait(ticks: 25)
+  expect player.column_of('▲', 19) == 40 and player.column_of('△', 19) == 52
+  player.press(" ")
+  player.wait(ticks: 25)
+  expect player.column_of('▲', 19) == 52 and player.screen().contains("singing")
+}
+
+test "the helmet, the meters and the header follow the game" {
+  watch_two_games((game, picture) => {
+    voice = game.voice
+    column = column_of_note(voice.pitch / 100) + if voice.pitch % 100 == 0 { 0 } else { 2 }
+    expect picture.cell(column, 19).symbol == '▲'
+
+    meters = picture.text_around(40, 22, 40)
+    expect meters.count("■") == (voice.breath + 39) / 40
+    expect meters.contains("[{voice.loudness.mark}]")
+    expect meters.contains("singing") == (voice.activity is :singing)
+
+    header = picture.text_around(40, 0, 40)
+    seconds = 90 - game.tick / 25
+    purse = game.glassware.bill.sum(
+      item => item.tip - item.for_glass - item.for_drink - item.for_cleaning
+    ) + game.dares.past.filter(past => past.outcome is :won).sum(past => Int(past.dare.prize))
+    expect header.contains("Bell in {seconds / 60}:{(seconds % 60).zero_pad(2)}")
+    expect header.contains(" {purse} crowns") and header.count("★") == game.glassware.streak
+  })
+}
+
+test "a long note leaves her out of breath" {
+  var player = Player.new()
+  player.press("{up} ")
+  player.wait(ticks: 125)
+  expect player.screen().contains("out of breath!")
 }
 
 // What's in the row of her face, with the notes that she sings.

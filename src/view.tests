@@ -1,5 +1,4 @@
 import ./notes { c5, e5, f5 }
-import ./pitch { name_of }
 import ./player { Player, down, left, right, shift_left, shift_right, up }
 import ./staging { advance_to, lobby_with, two_trays }
 
@@ -15,106 +14,6 @@ test "each steering key moves her aim by its own step" {
   var player = Player.new()
   player.press(key)
   expect player.app.game.voice.aim == c5 + step
-}
-
-test "she moves along the scale once she sings" {
-  var player = Player.new()
-  player.press("x")
-  player.wait(ticks: 25)
-  expect player.column_of('▲', 19) == 40 and player.column_of('△', 19) == 52
-  player.press(" ")
-  player.wait(ticks: 25)
-  expect player.column_of('▲', 19) == 52 and player.screen().contains("singing")
-}
-
-test "a long note leaves her out of breath" {
-  var player = Player.new()
-  player.press("{up} ")
-  player.wait(ticks: 125)
-  expect player.screen().contains("out of breath!")
-}
-
-test "each glass is marked with its note, its vibration and its limit" {
-  var player = Player.playing(two_trays())
-  lines = player.screen().lines()
-  expect lines[0].contains("Bell in 1:30") and lines[0].contains(" 0 crowns")
-  expect lines[5].contains("F#4 ══════ D5") and lines[6].contains("0/70       0/70")
-}
-
-test "a glass's wobble widens until it shatters" {
-  var player = Player.playing(two_trays()), widths = List<Int>()
-  player.press("{right}{right} ")
-  while player.app.game.glassware.bill.is_empty() {
-    widths.push(player.screen().lines()[2].count(")"))
-    player.wait(ticks: 1)
-  }
-
-  widths.dedup()
-  expect widths == [0, 1, 2, 3]
-  expect player.screen().contains("Brava +11") and player.screen().contains("11 crowns")
-}
-
-test "a spill shocks the waiter and costs money" {
-  var player = Player.playing(two_trays())
-  player.press("z{left}{left} ")
-  player.wait(ticks: 50)
-  expect player.screen().contains("EEK! -71") and player.screen().contains("(O□O)")
-  expect player.screen().contains("-71 crowns")
-}
-
-test "the scale marks each glass in view, and the red band widens as she gets louder" {
-  var player = Player.playing(two_trays())
-  player.press(down)
-  lines = player.screen().lines()
-  expect lines[15].trim_end() == "                               Y              Y"
-  expect lines[16].trim_end() == "                   ▼  ▼"
-  expect lines[17].starts_with("   ────────────~~~~~~▓▓▓~~~──────")
-  player.press("{up}{up}")
-  expect player.screen().lines()[17].starts_with("   ────────────▓▓▓▓▓▓▓▓▓▓▓▓──────")
-}
-
-test "a straw and an arrow warn of a sip, which then moves the glass and the gaps" {
-  var player = Player.playing(two_trays())
-  player.wait(ticks: 25)
-  lines = player.screen().lines()
-  expect lines[1].contains("╭──────") and lines[16].contains("▼··▼··»··»")
-  expect lines[17].starts_with("   ────────────~~~▓▓▓▓▓▓~~~──────")
-  player.wait(ticks: 25)
-  expect player.screen().lines()[5].contains("G#4") and not player.screen().contains("»")
-  expect player.screen().lines()[17].starts_with("   ──────────────────~~~▓▓▓~~~───")
-}
-
-test "the bill itemizes an empty glass and a spill, and adds them up" {
-  var player = Player.playing(two_trays())
-  player.press("{right}{right} ")
-  player.wait(ticks: 35)
-  player.press("zz{right}")
-  player.wait(ticks: 60)
-  player.press("q")
-  lines = player.squeezed_rows()
-  expect lines[4] == "1 0:01 D5 Empty coupe 4 · · 15"
-  expect lines[5] == "2 0:03 G4 Goblet of claret 5 5 60 ·" and lines[6] == ""
-  expect lines[18] == "1 empty, 1 spilled Tips from admirers 15"
-  expect lines[19] == "Dares won: 0 of 0, for 0 crowns Less charges 74"
-    and lines[20] == "The manager would like a word. Madame owes 59"
-}
-
-test "scrolling through a long bill shows each broken glass exactly once" {
-  var player = Player.new(), shown = Map<Int, Text>()
-  player.wreck_the_lobby()
-  for _ in 0..100 {
-    for line in player.screen().lines()[4..17] {
-      words = line.words().list()
-      shown[words[0].to_int() else panic("each item has a number")] = words[2]
-    }
-
-    player.press(down)
-  }
-
-  broken = player.app.game.glassware.glasses.filter(glass => glass.is_broken())
-  expect broken.size > 2 * items_per_page
-  expect shown.values().sorted() == broken.map(glass => name_of(glass.note)).sorted()
-  expect player.screen().contains("↑ {broken.size - items_per_page} more")
 }
 
 test "singing keys don't dismiss the bill, r replays the trays, and Enter brings new ones" {
@@ -222,14 +121,6 @@ test "any keys can be pressed on a screen of any size" (choices: List<u8>, colum
 
   player.session.resize((Int(columns), Int(rows)))
   expect player.screen().contains(" q ") or columns < 80 or rows < 2
-}
-
-test "a clean performance ends in profit, with a kind review" {
-  var player = Player.playing(two_trays())
-  player.press("{right}{right} ")
-  player.wait(ticks: 50)
-  player.press("q")
-  expect player.squeezed_rows()[20] == "A promising little tinkle. Madame takes home 11"
 }
 
 test "every frame of a riotous game can be drawn" {
