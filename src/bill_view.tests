@@ -1,7 +1,7 @@
 // These compare the bill that the player reads with the glasses that broke, and not with its items.
 import ./glass { Glass }
-import ./notes { c4, c5, c6, e4, e5, g_sharp4, g_sharp5 }
 import ./dare
+import ./notes { c4, c5, c6, e4, e5, g_sharp4, g_sharp5 }
 import ./player { Player, down, right, squeezed, up }
 import ./staging { lobby_with, lobby_with_dare, two_trays }
 

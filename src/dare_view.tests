@@ -1,6 +1,6 @@
-import ./glass { Glass, Kind, Sips, ringing_at }
-import ./notes { a4, c4, c5, d4, d5, d_sharp4, e4, e5, f4, f_sharp4, g_sharp4, g_sharp5 }
-import ./player { Player, left, right, up, watch_two_games }
+import ./glass { Kind }
+import ./notes { a4, c5, d5, e4, e5, g_sharp4, g_sharp5 }
+import ./player { Player, watch_two_games }
 import ./staging { lobby_with_dare }
 
 fn line_of(edit player: Player) -> Text { player.screen().lines()[14].replace("▀", "").trim() }
@@ -74,73 +74,6 @@ test "a dare's clock stops in a pause and on a small terminal, and she can still
   player.wait_until(277)  // Sliding to the flute and breaking it takes 23 ticks.
   player.shatter(e5)
   expect player.app.game.tick == 300 and line_of(edit player).starts_with("Dare won!")
-}
-
-test "the heart on the scale has its own glass's wobble, even among other glasses" {
-  var player = Player.playing(lobby_with_dare([Glass.new(:coupe, e4, 0)])), marks = List<Text>()
-  player.bring(Glass.new(:goblet, e4, 0))
-  player.press("{up}zz ")
-  while player.app.game.dares.open is not none {
-    marks.push(player.picture().text_around(16, 15, 4).trim())
-    player.wait(ticks: 1)
-  }
-
-  marks.dedup()
-  expect marks == ["♥", "(♥)", "((♥))", "(((♥)))"]
-}
-
-test "the heart keeps its own wobble when a sip puts a thinner glass on its note" {
-  var player = Player.playing(lobby_with_dare([Glass.new(:goblet, d4, 0)]))
-  var marks = Map<Int, Text>()
-  player.bring(Glass.new(:coupe, c4, 1))
-  while player.app.game.glassware.glasses[1].note != d4 { player.advance() }
-
-  // She rings both to 60 or more, and then lets them fade.
-  player.press("zz{left}{left} ")
-  while player.app.game.dares.open is not none {
-    [goblet, coupe] = player.app.game.glassware.glasses else panic("there are two glasses")
-    expect goblet.vibration == coupe.vibration
-    marks[goblet.reading()] = player.picture().text_around(10, 15, 4).trim()
-    if goblet.reading() >= 60 and player.app.game.voice.activity is :singing { player.press(" ") }
-    player.advance()
-  }
-
-  expect marks.get(20) == "♥" and marks.get(40) == "(♥)" and marks.get(60) == "((♥))"
-}
-
-// A glass whose wobble is this wide, from 0 to 3.
-fn shaken(kind: Kind, note: Int, sips: Sips, width: Int) -> Glass {
-  ringing_at(Glass.new(kind, note, sips), kind.limit * (25 * width + 15) / 100)
-}
-
-test "whatever else is on its note, the heart has just its own wobble, and no other mark changes" {
-  width = each(0..=3)
-  var player = Player.playing(lobby_with_dare([shaken(each(Kind.all), e4, 0, width)]))
-  expect player.screen().lines()[15].trim() == "{"(".repeat(width)}♥{")".repeat(width)}"
-
-  player.bring(shaken(:flute, each(d4, d_sharp4, f4, f_sharp4), 0, each(0, 3)))
-  empty_marks = player.screen().lines()[15]
-  for other_width in 0..=3 {
-    for kind in Kind.all {
-      for sips in 0..=1 { player.bring(shaken(kind, e4, sips, other_width)) }
-    }
-
-    expect player.screen().lines()[15] == empty_marks
-  }
-}
-
-test "a drink on the heart's note keeps its own mark and wobble, in the row below" {
-  var player = Player.playing(lobby_with_dare([Glass.new(:goblet, e4, 0)]))
-  player.bring(shaken(:flute, e4, 1, 2))
-  expect player.screen().lines()[15..=16].map(line => copy line.trim()) == ["♥", "((▼))"]
-}
-
-test "a neighbor's wider wobble hides neither the heart nor its wobble" {
-  var player = Player.playing(lobby_with_dare([Glass.new(:coupe, e4, 0)]))
-  player.bring(Glass.new(:flute, f4, 0))
-  player.press("{up}zz{right} ")
-  player.wait(ticks: 21)
-  expect player.picture().text_around(16, 15, 6) == "     (♥)(Y)))"
 }
 
 test "in whole games, the hearts mark just the dared glass, and the line names it" {

@@ -1,7 +1,7 @@
-import ./glass { Kind }
-import ./notes { c4, c5, c6, c_sharp5, d5, d_sharp5 }
-import ./player { Cell, Picture, Player, down, up, watch_two_games }
-import ./staging { lobby_with, place, two_trays }
+import ./glass { Kind, Sips, ringing_at }
+import ./notes { c4, c5, c6, c_sharp5, d4, d5, d_sharp4, d_sharp5, e4, f4, f_sharp4 }
+import ./player { Cell, Picture, Player, down, left, right, up, watch_two_games }
+import ./staging { lobby_with, lobby_with_dare, place, two_trays }
 
 fn column_of_note(note: Int) -> Int { 4 + 3 * note }
 
@@ -79,6 +79,73 @@ test "the scale marks just the whole glasses in view, and the band shows each no
       expect picture.cell(column_of_note(note), 17).color == style.color
     }
   })
+}
+
+test "the heart on the scale has its own glass's wobble, even among other glasses" {
+  var player = Player.playing(lobby_with_dare([Glass.new(:coupe, e4, 0)])), marks = List<Text>()
+  player.bring(Glass.new(:goblet, e4, 0))
+  player.press("{up}zz ")
+  while player.app.game.dares.open is not none {
+    marks.push(player.picture().text_around(column_of_note(e4), 15, 4).trim())
+    player.wait(ticks: 1)
+  }
+
+  marks.dedup()
+  expect marks == ["♥", "(♥)", "((♥))", "(((♥)))"]
+}
+
+test "the heart keeps its own wobble when a sip puts a thinner glass on its note" {
+  var player = Player.playing(lobby_with_dare([Glass.new(:goblet, d4, 0)]))
+  var marks = Map<Int, Text>()
+  player.bring(Glass.new(:coupe, c4, 1))
+  while player.app.game.glassware.glasses[1].note != d4 { player.advance() }
+
+  // She rings both to 60 or more, and then lets them fade.
+  player.press("zz{left}{left} ")
+  while player.app.game.dares.open is not none {
+    [goblet, coupe] = player.app.game.glassware.glasses else panic("there are two glasses")
+    expect goblet.vibration == coupe.vibration
+    marks[goblet.reading()] = player.picture().text_around(column_of_note(d4), 15, 4).trim()
+    if goblet.reading() >= 60 and player.app.game.voice.activity is :singing { player.press(" ") }
+    player.advance()
+  }
+
+  expect marks.get(20) == "♥" and marks.get(40) == "(♥)" and marks.get(60) == "((♥))"
+}
+
+// A glass whose wobble is this wide, from 0 to 3.
+fn shaken(kind: Kind, note: Int, sips: Sips, width: Int) -> Glass {
+  ringing_at(Glass.new(kind, note, sips), kind.limit * (25 * width + 15) / 100)
+}
+
+test "whatever else is on its note, the heart has just its own wobble, and no other mark changes" {
+  width = each(0..=3)
+  var player = Player.playing(lobby_with_dare([shaken(each(Kind.all), e4, 0, width)]))
+  expect player.screen().lines()[15].trim() == "{"(".repeat(width)}♥{")".repeat(width)}"
+
+  player.bring(shaken(:flute, each(d4, d_sharp4, f4, f_sharp4), 0, each(0, 3)))
+  empty_marks = player.screen().lines()[15]
+  for other_width in 0..=3 {
+    for kind in Kind.all {
+      for sips in 0..=1 { player.bring(shaken(kind, e4, sips, other_width)) }
+    }
+
+    expect player.screen().lines()[15] == empty_marks
+  }
+}
+
+test "a drink on the heart's note keeps its own mark and wobble, in the row below" {
+  var player = Player.playing(lobby_with_dare([Glass.new(:goblet, e4, 0)]))
+  player.bring(shaken(:flute, e4, 1, 2))
+  expect player.screen().lines()[15..=16].map(line => copy line.trim()) == ["♥", "((▼))"]
+}
+
+test "a neighbor's wider wobble hides neither the heart nor its wobble" {
+  var player = Player.playing(lobby_with_dare([Glass.new(:coupe, e4, 0)]))
+  player.bring(Glass.new(:flute, f4, 0))
+  player.press("{up}zz{right} ")
+  player.wait(ticks: 21)
+  expect player.picture().text_around(column_of_note(e4), 15, 6) == "     (♥)(Y)))"
 }
 
 test "a straw and an arrow warn of a sip, which then moves the glass and the gaps" {
