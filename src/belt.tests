@@ -205,17 +205,3 @@ test "in a belt she and the band are drawn as at ff, and the meter shows what's 
   player.wait(ticks: 1)
   expect player.breath() == 696
 }
-
-test "the line of keys and the opening screen mention b, and fit 80 by 24" {
-  var player = Player.at_opening()
-  lines = player.squeezed_rows()
-  expect lines[21..] == [
-    "b Belt a held note at four times ff, for 30% of a breath.",
-    "p Pause, and read this again.",
-    "Enter begin q quit",
-  ]
-
-  player.press("\r")
-  expect player.screen().lines()[23].trim_end()
-    == " ←→ slide  z x swoop  ↑↓ loudness  Space sing/breathe  b belt  p pause  q bill"
-}

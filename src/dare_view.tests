@@ -94,9 +94,3 @@ test "in whole games, the hearts mark just the dared glass, and the line names i
 
   expect dared.size >= 8
 }
-
-test "the opening screen explains dares" {
-  var player = Player.at_opening()
-  expect player.screen().contains("A dare. Break just this glass within seven seconds.")
-  expect player.screen().contains("Pause, and read this again.")
-}

@@ -214,7 +214,7 @@ test "she moves along the scale once she sings" {
   expect player.column_of('▲', 19) == 52 and player.screen().contains("singing")
 }
 
-test "the helmet, the meters and the header follow the game" {
+test "the helmet and the meters follow the game" {
   watch_two_games((game, picture) => {
     voice = game.voice
     column = column_of_note(voice.pitch / 100) + if voice.pitch % 100 == 0 { 0 } else { 2 }
@@ -224,14 +224,6 @@ test "the helmet, the meters and the header follow the game" {
     expect meters.count("■") == (voice.breath + 39) / 40
     expect meters.contains("[{voice.loudness.mark}]")
     expect meters.contains("singing") == (voice.activity is :singing)
-
-    header = picture.text_around(40, 0, 40)
-    seconds = 90 - game.tick / 25
-    purse = game.glassware.bill.sum(
-      item => item.tip - item.for_glass - item.for_drink - item.for_cleaning
-    ) + game.dares.past.filter(past => past.outcome is :won).sum(past => Int(past.dare.prize))
-    expect header.contains("Bell in {seconds / 60}:{(seconds % 60).zero_pad(2)}")
-    expect header.contains(" {purse} crowns") and header.count("★") == game.glassware.streak
   })
 }
 

@@ -1,5 +1,7 @@
+// The keys, the scenes, the header and the terminal's size. Each other part of the screen is tested
+// beside the code that draws it.
 import ./notes { c5, e5, f5 }
-import ./player { Player, down, left, right, shift_left, shift_right, up }
+import ./player { Player, down, left, right, shift_left, shift_right, up, watch_two_games }
 import ./staging { advance_to, lobby_with, two_trays }
 
 test "the keys steer her aim and her loudness" {
@@ -14,6 +16,33 @@ test "each steering key moves her aim by its own step" {
   var player = Player.new()
   player.press(key)
   expect player.app.game.voice.aim == c5 + step
+}
+
+test "the line of keys names each of them, and fits 80 columns" {
+  var player = Player.new()
+  expect player.screen().lines()[23].trim_end()
+    == " ←→ slide  z x swoop  ↑↓ loudness  Space sing/breathe  b belt  p pause  q bill"
+}
+
+test "the header's clock, streak and purse follow the game" {
+  watch_two_games((game, picture) => {
+    header = picture.text_around(40, 0, 40)
+    seconds = 90 - game.tick / 25
+    purse = game.glassware.bill.sum(
+      item => item.tip - item.for_glass - item.for_drink - item.for_cleaning
+    ) + game.dares.past.filter(past => past.outcome is :won).sum(past => Int(past.dare.prize))
+    expect header.contains("Bell in {seconds / 60}:{(seconds % 60).zero_pad(2)}")
+    expect header.contains(" {purse} crowns") and header.count("★") == game.glassware.streak
+  })
+}
+
+test "the clock turns red for the last ten seconds" {
+  (tick, clock, style) =
+    each((1999, "Bell in 0:11", paint.plain), (2000, "Bell in 0:10", paint.danger))
+  var player = Player.playing(lobby_with([], tick: tick))
+  picture = player.picture()
+  expect picture.text_around(36, 0, 6).trim() == clock
+  for column in 30..42 { expect picture.cell(column, 0).color == style.color }
 }
 
 test "singing keys don't dismiss the bill, r replays the trays, and Enter brings new ones" {
@@ -50,15 +79,6 @@ test "Space begins the game without singing, and Space or Enter ends a pause wit
   player.press(each(" ", "\r"))
   player.wait(ticks: 1)
   expect player.app.game.tick == 2 and player.screen().contains(" singing ")
-}
-
-test "the clock turns red for the last ten seconds" {
-  (tick, clock, style) =
-    each((1999, "Bell in 0:11", paint.plain), (2000, "Bell in 0:10", paint.danger))
-  var player = Player.playing(lobby_with([], tick: tick))
-  picture = player.picture()
-  expect picture.text_around(36, 0, 6).trim() == clock
-  for column in 30..42 { expect picture.cell(column, 0).color == style.color }
 }
 
 test "q asks for the bill during a pause too" {
