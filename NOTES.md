@@ -46,9 +46,8 @@
   glasses. The last tray may still be coming in at the bell.
 
 ### The bill
-- Empty glasses are billed too. The score is the tips, with the prizes, less the charges.
 - The verdicts for a gain begin at 1, 300, 1000 and 1500 crowns. She's barred if she owes over 300.
-- Enter starts the next seed and `r` replays the same one. No singing key dismisses the bill.
+- No singing key dismisses the bill. The seed that comes after the largest is 0.
 - In the second after the bell, only `q` is ignored. The bill's other keys and Ctrl-C work at once, and
   so does `q` on a bill that she asked for. The second runs on while the terminal is too small, where
   `q` always quits.

@@ -1,6 +1,6 @@
 // These compare the bill that the player reads with the glasses that broke, and not with its items.
+import ./dare { Dares }
 import ./glass { Glass }
-import ./dare
 import ./notes { c4, c5, c6, e4, e5, g_sharp4, g_sharp5 }
 import ./player { Player, down, right, squeezed, up }
 import ./staging { lobby_with, lobby_with_dare, two_trays }
@@ -275,7 +275,7 @@ test "the foot counts the dares, even one that's still open, and a new game star
   expect foot_of(edit player)[1].starts_with("Dares won: 6 of {made}, for 420 crowns ")
 
   player.press(each("r", "\r"))
-  expect player.app.game.dares == dare.Dares.new()
+  expect player.app.game.dares == Dares.new()
 }
 
 test "a bill that's asked for before the first dare counts none" {

@@ -4,6 +4,7 @@ import system { FakeEnv, FakeLog, FakeStdin, FakeStdout }
 import tasks
 import unix { FakeTerminal }
 import extra/tui
+import ./player { right, squeezed }
 
 with Env = FakeEnv.new(),
   Log = FakeLog.new(),
@@ -42,10 +43,28 @@ test "it says so if there's no terminal" {
 test "a whole intermission ends with the bill for the seed that was asked for" {
   run_as_written()
   Env.arguments = ["--seed", "1"]
-  Stdin.after(1s, "\r\x1b[C\x1b[C ")
+  Stdin.after(1s, "\r{right}{right} ")
   Stdin.after(95s, "q")
   expect main() == 0
   expect Stdout.out.contains("performance no. 1") and Stdout.out.contains("Empty coupe")
+}
+
+test "the first example in README.md runs as shown" {
+  run_as_written()
+  Env.arguments = ["--seed", "1"]
+  sings_at = 1s + each(100ms, 5s)
+  Stdin.after(1s, "\r")
+  Stdin.after(sings_at, "{right}{right} ")
+  Stdin.after(sings_at + each(2s, 5s), "q")
+  Stdin.after(12s, "q")
+  expect main() == 0
+
+  screens = take_screens()
+  expect screens.any(screen => screen.contains("Brava +11") and screen.contains(" 11 crowns"))
+  bill = screens.last() else panic("nothing was drawn")
+  expect squeezed(bill.lines()[4]).ends_with(" D5 Empty coupe 4 · · 15")
+  expect bill.lines()[20].trim()
+    == "A promising little tinkle.                      Madame takes home       11"
 }
 
 test "a q just after the bell doesn't end the program, but a later one or Ctrl-C does" {
@@ -128,7 +147,7 @@ test "a drink that would come into view while the terminal is stalled isn't spil
   Env.arguments = ["--seed", "1"]
 
   // She holds F5. The terminal stalls after a second, and a drink at F5 is due after five.
-  Stdin.after(1s, "\rx\x1b[C ")
+  Stdin.after(1s, "\rx{right} ")
   Stdin.after(11s, "q")
   Stdin.after(20s, "q")
   expect run_slowly(List.filled(25, 0s) + [10s]) == 0
@@ -139,7 +158,7 @@ test "a drink that would come into view while the terminal is stalled isn't spil
 // Sings at the first glass, and returns what was shown in that long.
 fn screens_shown(delays: List<Duration>, time: Duration) -> List<Text> {
   Env.arguments = ["--seed", "1"]
-  Stdin.after(1s, "\r\x1b[C\x1b[C ")
+  Stdin.after(1s, "\r{right}{right} ")
   Stdin.after(1s + time, "\x03")
   expect run_slowly(delays) == 130
   take_screens().filter(screen => screen.contains("singing"))
